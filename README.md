@@ -1,0 +1,3 @@
+# pace
+
+Paces unrelated scripts against several shared rate limits at once. SPEC.md describes it.

@@ -1,0 +1,82 @@
+// The rules for booking turns. Nothing here reads a clock or a file.
+import ./meter { Meter, Opening }
+import ./turns { Amount, Limit, Name, Request, Span, Turn }
+
+// All that has to be remembered between commands. The turns are in the order they were booked.
+pub data Books { limits: List<Limit> = [], turns: List<Turn> = [], next_id: Int = 1 }
+
+// The books, opened at the time `now`.
+pub type Ledger {
+  pub readonly now: Int,
+  pub readonly meters: List<Meter>,
+  pub readonly turns: List<Turn>,
+  pub readonly next_id: Int,
+}
+
+pub type Refusal = unknown_limit(Name) | too_large(cost: Amount, limit: Limit) | overbooked(Limit)
+
+// Forgets the turns that no longer count. Returns none if the rest don't fit in their limits.
+pub fn Ledger.open(take books: Books, now: Int) -> Ledger? {
+  Books { limits, turns: all_turns, next_id } = take books
+  var turns = all_turns, meters = List<Meter>()
+  turns.retain(turn => limits.any(limit => turn.still_counts(limit, now)))
+  for limit in limits { meters.push(try Meter.of(limit, turns, now)) }
+  Ledger { now, meters, turns, next_id }
+}
+
+pub fn Ledger.close(take self) -> Books {
+  Books { limits: @meters.map(meter => meter.limit), turns: @turns, next_id: @next_id }
+}
+
+// Adds a limit or changes one. It can't be made too small for what has already been promised.
+pub fn Ledger.set_limit(edit self, name: Name, amount: Amount, window: Span) {
+  limit = Limit { name, amount, window }
+  meter = Meter.of(limit, @turns, @now) else fail Refusal.overbooked(limit)
+  if @find_meter(name) is some(index) { @meters[index] = meter } else { @meters.push(meter) }
+}
+
+// Books the earliest turn that fits around all the others.
+pub fn Ledger.book(edit self, request: Request) -> Turn {
+  opening = @first_opening(request, @now)
+  turn = Turn { id: @next_id, request, at: opening.at, cause: opening.cause }
+  @next_id += 1
+  @insert(@turns.size, turn)
+  turn
+}
+
+// The first time from `from` on at which every one of the request's limits allows it.
+pub fn Ledger.first_opening(self, request: Request, from: Int) -> Opening {
+  if @refusal(request) is some(reason) { fail reason }
+
+  // Waiting for one limit may run into a busy time of another, so ask them until they all agree.
+  var opening = Opening { at: from, cause: none }
+  loop {
+    asked = opening.at
+    for meter in @meters { meter.delay(edit opening, request) }
+    if opening.at == asked { return opening }
+  }
+}
+
+// Why the request could never be admitted, however long it waited.
+fn Ledger.refusal(self, request: Request) -> Refusal? {
+  for name in request.limits {
+    if @find_meter(name) is none { return :unknown_limit(name) }
+  }
+
+  for meter in @meters {
+    if request.is_under(meter.limit) and request.cost > meter.limit.amount {
+      return :too_large(request.cost, meter.limit)
+    }
+  }
+
+  none
+}
+
+fn Ledger.find_meter(self, name: Name) -> Int? {
+  @meters.find_where(meter => meter.limit.name == name)
+}
+
+fn Ledger.insert(edit self, index: Int, take turn: Turn) {
+  for edit meter in @meters { meter.add(turn) }
+  @turns.insert(index, turn)
+}

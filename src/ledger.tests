@@ -1,0 +1,86 @@
+// A ledger at time 0, with a limit of 10 in each 100 ms and one of 25 in each 1,000 ms.
+fn sample() -> Ledger {
+  limits: List<Limit> = [
+    Limit { name: "short", amount: 10, window: 100 },
+    Limit { name: "long", amount: 25, window: 1000 },
+  ]
+  Ledger.open(Books { limits }, 0) else panic("there are no turns yet")
+}
+
+fn Ledger.at(take self, now: Int) -> Ledger {
+  Ledger.open(@close(), now) else panic("the turns fit")
+}
+
+fn both(cost: Amount) -> Request { Request { cost, limits: ["short", "long"], grace: 10 } }
+fn short(cost: Amount) -> Request { Request { cost, limits: ["short"], grace: 10 } }
+fn long(cost: Amount) -> Request { Request { cost, limits: ["long"], grace: 10 } }
+
+test "a turn waits for whichever limit is full" {
+  var ledger = sample()
+  expect ledger.book(both(10)) is Turn { id: 1, at: 0, cause: none, .. }
+  expect ledger.book(both(10)) is Turn { id: 2, at: 110, cause: some(:limit("short")), .. }
+  expect ledger.book(both(10)) is Turn { id: 3, at: 1010, cause: some(:limit("long")), .. }
+}
+
+test "small requests fill the room before a large one, and then go behind it" {
+  var ledger = sample()
+  _ = ledger.book(short(4))
+  large = ledger.book(short(10))
+  expect large.at == 110
+  expect ledger.book(short(3)).at == 0
+
+  // There's room for it at this moment, but it would still count when the large one starts.
+  ledger = ledger.at(1)
+  expect ledger.book(short(1)).at == 220
+  expect ledger.turns[1] == large
+}
+
+test "waiting for one limit can run into a busy time of another" {
+  var ledger = sample()
+  _ = ledger.book(long(25))
+  expect ledger.book(both(10)).at == 1010
+  expect ledger.book(short(10)).at == 0
+  expect ledger.book(both(1)) is Turn { at: 1120, cause: some(:limit("short")), .. }
+}
+
+test "a request that could never fit is refused, and books nothing" {
+  var ledger = sample()
+  expect ledger.book(both(11)) fails :too_large(11, Limit { name: "short", .. })
+  expect ledger.book(Request { ..both(1), limits: ["short", "x"] }) fails :unknown_limit("x")
+  expect ledger == sample()
+  expect ledger.book(long(11)).at == 0
+}
+
+test "a limit that's named twice is charged once" {
+  var ledger = sample()
+  twice = Request { ..short(5), limits: ["short", "short"] }
+  expect ledger.book(twice).at == 0
+  expect ledger.book(twice).at == 0
+}
+
+test "the largest amounts don't overflow" {
+  var ledger = sample()
+  ledger.set_limit("short", Int.max_value(), 100)
+  for round in 0..3 { expect ledger.book(short(Int.max_value())).at == round * 110 }
+  expect ledger.at(1).turns.size == 3
+}
+
+test "a turn is forgotten once its longest window has passed" {
+  var ledger = sample()
+  _ = ledger.book(both(1))
+  expect ledger.at(1009).turns.size == 1
+  expect ledger.at(1010).turns.is_empty()
+}
+
+test "a limit can't be lowered below what has been promised" {
+  var ledger = sample()
+  _ = ledger.book(short(6))
+  expect ledger.set_limit("short", 5, 100) fails :overbooked(_)
+  ledger.set_limit("short", 6, 200)
+  expect ledger.book(short(1)).at == 210
+}
+
+test "books whose turns don't fit can't be opened" {
+  turn = Turn { id: 1, request: short(6), at: 50, cause: none }
+  expect Ledger.open(Books { ..sample().close(), turns: [turn, turn] }, 0) is none
+}

@@ -1,0 +1,37 @@
+// One limit, and how much of it is in use from the present on.
+import ./timeline { Change, Timeline }
+import ./turns { Cause, Limit, Request, Turn }
+
+pub type Meter { pub readonly limit: Limit, usage: Timeline }
+
+// A time at which a request could start.
+pub data Opening { at: Int, cause: Cause? }
+
+// Returns none if the turns don't fit in the limit.
+pub fn Meter.of(take limit: Limit, turns: [Turn], now: Int) -> Meter? {
+  var changes = List<Change>()
+  for turn in turns {
+    if turn.still_counts(limit, now) {
+      changes.push(Change { at: turn.at, by: turn.request.cost })
+      changes.push(Change { at: turn.counts_until(limit), by: -turn.request.cost })
+    }
+  }
+
+  usage = Timeline.of(changes)
+  if usage.peak(now, Int.max_value()) > limit.amount { return none }
+  Meter { limit, usage }
+}
+
+pub fn Meter.add(edit self, turn: Turn) {
+  if turn.request.is_under(@limit) {
+    @usage.add(turn.at, turn.counts_until(@limit), turn.request.cost)
+  }
+}
+
+// Moves the opening on to the first time at which this limit allows the request.
+pub fn Meter.delay(self, edit opening: Opening, request: Request) {
+  if not request.is_under(@limit) { return }
+
+  at = @usage.first_gap(opening.at, request.span_under(@limit), @limit.amount - request.cost)
+  if at > opening.at { opening = Opening { at, cause: :limit(@limit.name) } }
+}

@@ -1,0 +1,40 @@
+// Limits, requests and turns. All times are milliseconds on the ledger's own clock.
+
+pub const day = 24 * 60 * 60 * 1000
+pub const longest_span = 100 * 365 * day
+
+pub type Span = Int where 1 <= it <= longest_span
+pub type Amount = Int where it >= 1
+
+pub type Name = Text where is_name(it), "has to be made of letters, digits and . _ - : /"
+
+fn is_name(text: Str) -> Bool {
+  not text.is_empty()
+    and text.bytes.all(byte => byte.is_letter() or byte.is_digit() or "._-:/".has(byte))
+}
+
+// At most `amount` may be admitted in any stretch of time as long as `window`.
+pub data Limit { name: Name, amount: Amount, window: Span }
+
+// `grace` is how long the script has to start, once its turn has come.
+pub data Request { cost: Amount, limits: List<Name>, grace: Span }
+
+// Why a turn isn't any sooner.
+pub type Cause = limit(Name)
+
+pub data Turn { id: Int, request: Request, at: Int, cause: Cause? }
+
+pub fn Request.is_under(self, limit: Limit) -> Bool { @limits.has(limit.name) }
+
+// How long a turn counts against the limit. Its script may start at any time in the grace period,
+// so the turn has to count for a whole window from the end of that.
+pub fn Request.span_under(self, limit: Limit) -> Int { @grace + limit.window }
+
+// The first time at which it's too late to start.
+pub fn Turn.deadline(self) -> Int { @at + @request.grace }
+
+pub fn Turn.counts_until(self, limit: Limit) -> Int { @at + @request.span_under(limit) }
+
+pub fn Turn.still_counts(self, limit: Limit, now: Int) -> Bool {
+  @counts_until(limit) > now and @request.is_under(limit)
+}

@@ -1,6 +1,6 @@
 // The rules for booking turns. Nothing here reads a clock or a file.
 import ./meter { Meter, Opening }
-import ./turns { Amount, Limit, Name, Request, Span, Turn }
+import ./turns { Amount, Limit, Name, Request, Span, Turn, day }
 
 // All that has to be remembered between commands. The turns are in the order they were booked.
 pub data Books { limits: List<Limit> = [], turns: List<Turn> = [], next_id: Int = 1 }
@@ -13,15 +13,26 @@ pub type Ledger {
   pub readonly next_id: Int,
 }
 
-pub type Refusal = unknown_limit(Name) | too_large(cost: Amount, limit: Limit) | overbooked(Limit)
+pub type Refusal =
+  | unknown_limit(Name)
+  | too_large(cost: Amount, limit: Limit)
+  | overbooked(Limit)
+  | unknown_turn(id: Int)
+  | already_taken(id: Int)
 
 // Forgets the turns that no longer count. Returns none if the rest don't fit in their limits.
 pub fn Ledger.open(take books: Books, now: Int) -> Ledger? {
   Books { limits, turns: all_turns, next_id } = take books
   var turns = all_turns, meters = List<Meter>()
-  turns.retain(turn => limits.any(limit => turn.still_counts(limit, now)))
+  turns.retain(turn => is_remembered(turn, limits, now))
   for limit in limits { meters.push(try Meter.of(limit, turns, now)) }
   Ledger { now, meters, turns, next_id }
+}
+
+// A turn that nobody has taken is kept for a day, so that a late script can still ask for it.
+fn is_remembered(turn: Turn, limits: [Limit], now: Int) -> Bool {
+  limits.any(limit => turn.still_counts(limit, now))
+    or (not turn.is_taken and now < turn.deadline() + day)
 }
 
 pub fn Ledger.close(take self) -> Books {
@@ -36,10 +47,31 @@ pub fn Ledger.set_limit(edit self, name: Name, amount: Amount, window: Span) {
 }
 
 // Books the earliest turn that fits around all the others.
-pub fn Ledger.book(edit self, request: Request) -> Turn {
-  opening = @first_opening(request, @now)
-  turn = Turn { id: @next_id, request, at: opening.at, cause: opening.cause }
+pub fn Ledger.book(edit self, request: Request, is_taken: Bool = false) -> Turn {
+  turn = @append(@next_id, request, is_taken)
   @next_id += 1
+  turn
+}
+
+// Takes a turn that was booked earlier. If it has been missed, it's booked again.
+pub fn Ledger.take_turn(edit self, id: Int) -> Turn {
+  index = @find_turn(id) else fail Refusal.unknown_turn(id)
+  if @turns[index].is_taken { fail Refusal.already_taken(id) }
+  if @now >= @turns[index].deadline() { return @rebook(id, @turns[index].request) }
+
+  @turns[index].is_taken = true
+  @turns[index]
+}
+
+// Replaces a turn that its script missed, and that may have been forgotten since, with a new one.
+pub fn Ledger.rebook(edit self, id: Int, request: Request) -> Turn {
+  if @find_turn(id) is some(index) { _ = @remove(index) }
+  @append(id, request, is_taken: true)
+}
+
+fn Ledger.append(edit self, id: Int, request: Request, is_taken: Bool) -> Turn {
+  opening = @first_opening(request, @now)
+  turn = Turn { id, request, at: opening.at, cause: opening.cause, is_taken }
   @insert(@turns.size, turn)
   turn
 }
@@ -76,7 +108,15 @@ fn Ledger.find_meter(self, name: Name) -> Int? {
   @meters.find_where(meter => meter.limit.name == name)
 }
 
+fn Ledger.find_turn(self, id: Int) -> Int? { @turns.find_last_where(turn => turn.id == id) }
+
 fn Ledger.insert(edit self, index: Int, take turn: Turn) {
   for edit meter in @meters { meter.add(turn) }
   @turns.insert(index, turn)
+}
+
+fn Ledger.remove(edit self, index: Int) -> Turn {
+  turn = @turns.remove(index)
+  for edit meter in @meters { meter.remove(turn) }
+  turn
 }

@@ -67,7 +67,7 @@ test "the largest amounts don't overflow" {
 
 test "a turn is forgotten once its longest window has passed" {
   var ledger = sample()
-  _ = ledger.book(both(1))
+  _ = ledger.book(both(1), is_taken: true)
   expect ledger.at(1009).turns.size == 1
   expect ledger.at(1010).turns.is_empty()
 }
@@ -81,6 +81,32 @@ test "a limit can't be lowered below what has been promised" {
 }
 
 test "books whose turns don't fit can't be opened" {
-  turn = Turn { id: 1, request: short(6), at: 50, cause: none }
+  turn = Turn { id: 1, request: short(6), at: 50, cause: none, is_taken: true }
   expect Ledger.open(Books { ..sample().close(), turns: [turn, turn] }, 0) is none
+}
+
+test "a turn can be taken only once" {
+  var ledger = sample()
+  booked = ledger.book(short(1))
+  expect ledger.take_turn(1) == Turn { ..booked, is_taken: true }
+  expect ledger.take_turn(1) fails :already_taken(1)
+  expect ledger.take_turn(2) fails :unknown_turn(2)
+}
+
+test "a script that's late for its turn goes behind the others" {
+  var ledger = sample()
+  _ = ledger.book(short(10))
+  next = ledger.book(short(10))
+  var punctual = ledger.at(9), late = ledger.at(10)
+  expect punctual.take_turn(1).at == 0
+  expect late.take_turn(1).at == 220
+  expect late.turns[0] == next
+}
+
+test "a turn that nobody has taken can be asked for during a day" {
+  var ledger = sample()
+  _ = ledger.book(short(10))
+  var in_time = ledger.at(9 + day), too_late = ledger.at(10 + day)
+  expect in_time.take_turn(1).at == 9 + day
+  expect too_late.take_turn(1) fails :unknown_turn(1)
 }

@@ -7,12 +7,18 @@ import ./durations { Length }
 import ./ledger { Refusal }
 import ./store
 import ./turns { Amount, Name, Request }
+import ./waiting
 
 // Paces scripts against shared rate limits, which are kept in the folder $PACE_DIR.
 type Command =
   // add or change a limit, as in: limit api 60 1m
   | limit(name: Name, amount: Amount, window: Length)
-  | book(limits: Names, RequestOptions)  // book a turn, and print its id
+  // book a turn, wait for it, and print its id
+  | take_turn(limits: Names, RequestOptions)
+  // book a turn, and print its id without waiting
+  | book(limits: Names, RequestOptions)
+  // wait for a turn that was booked
+  | wait(id: Int)
 
 data RequestOptions {
   cost: Amount = 1,       // how much of each limit the work uses
@@ -21,7 +27,7 @@ data RequestOptions {
 
 type Names = List<Name> where it.size > 0
 
-Command is cli.Cli
+Command is cli.Cli { take_turn as "take" }
 RequestOptions is cli.Cli { cost as "-c --cost" }
 
 fn RequestOptions.request(self, limits: [Name]) -> Request {
@@ -40,10 +46,16 @@ fn run(command: Command, folder: Path) {
     :limit(name, amount, window) => {
       _ = store.change(folder, ledger => ledger.set_limit(name, amount, durations.to_span(window)))
     }
+    :take_turn(limits, options) => {
+      booked = store.change(folder, ledger => ledger.book(options.request(limits), is_taken: true))
+      waiting.wait_for_turn(folder, booked)
+      io.write_stdout("{booked.value.id}\n")
+    }
     :book(limits, options) => {
       booked = store.change(folder, ledger => ledger.book(options.request(limits)))
       io.write_stdout("{booked.value.id}\n")
     }
+    :wait(id) => waiting.wait_for_turn(folder, store.change(folder, ledger => ledger.take_turn(id)))
   }
 }
 
@@ -51,6 +63,7 @@ table Failure | exit_code: u8 {
   broken      | 1
   mistaken    | 2
   refused     | 3
+  no_turn     | 4
 }
 
 fn report(failure: Failure, message: Str) -> u8 {
@@ -68,6 +81,8 @@ fn report_refusal(refusal: Refusal) -> u8 {
       wanted = "{limit.amount} per {durations.show(limit.window)}"
       report(:refused, "the turns that count against {limit.name} wouldn't fit in {wanted}")
     }
+    :unknown_turn(id) => report(:no_turn, "turn {id} isn't booked")
+    :already_taken(id) => report(:no_turn, "turn {id} has already been taken")
   }
 }
 
@@ -77,6 +92,7 @@ fn main() -> u8 {
   run(command, folder) catch e {
     return match e {
       Refusal(refusal) => report_refusal(refusal)
+      waiting.Interrupted(_) => report(:no_turn, "the wait was interrupted")
       store.Damaged(_) => report(:broken, "the ledger is damaged, or is from a newer version")
       io.Error(error) => report(:broken, "{error}")
     }

@@ -1,7 +1,9 @@
 // These tests run the real main on a simulated machine.
 import server/scenarios {
-  CommandResult, check_all_or_nothing, check_concurrent, read_file_bytes, run_command, write_file,
+  CommandResult, HostProcess, check_concurrent, move_clock, read_file_bytes, run_command,
+  set_disk_fault, start_command, write_file,
 }
+import tasks
 
 const boot_id = "/proc/sys/kernel/random/boot_id"
 
@@ -78,5 +80,89 @@ test "a damaged ledger is reported, and is left as it is" (position: u8, is_cut:
 test "two bookings at once act as if one came after the other" with scenarios {
   with_limits(() => {
     check_concurrent("book minute -c 20", "limit minute 19 1m", reads: ["book second"])
+  })
+}
+
+fn sleep(time: Duration) { expect tasks.sleep(time) is :woke }
+
+// Starts a command, and lets it get as far as waiting.
+fn start_waiting(arguments: Str) -> HostProcess {
+  process = start_command(arguments)
+  sleep(50ms)
+  expect process.exit_code() is none
+  process
+}
+
+// Expects the process to be let through at this time after `start`, give or take the few
+// milliseconds that the test's own commands took.
+fn expect_admitted(process: HostProcess, start: MonotonicTime, after: Duration) {
+  expect process.wait_for_exit(after + 1m) == 0
+  expect after <= Clock.monotonic() - start <= after + 25ms
+}
+
+test "take goes at once if there's room, and otherwise waits for it" with scenarios {
+  with_limits(() => {
+    start = Clock.monotonic()
+    expect run_command("take second minute -c 10") == CommandResult { stdout: "1\n" }
+    next = start_waiting("take second minute -c 10")
+    last = start_waiting("take second minute -c 10")
+    expect next.stdout() == ""
+    expect_admitted(next, start, 1.1s)
+    expect_admitted(last, start, 60.1s)
+    expect (next.stdout(), last.stdout()) == ("2\n", "3\n")
+  })
+}
+
+test "a booked turn can be waited for, once" with scenarios {
+  with_limits(() => {
+    start = Clock.monotonic()
+    _ = run_command("take second -c 10")
+    _ = run_command("book second -c 10")
+    expect_admitted(start_waiting("wait 2"), start, 1.1s)
+    expect run_command("wait 2") == failure(4, "turn 2 has already been taken")
+    expect run_command("wait 3") == failure(4, "turn 3 isn't booked")
+  })
+}
+
+test "a script that sleeps through its turn doesn't crowd the next one" with scenarios {
+  with_limits(() => {
+    start = Clock.monotonic()
+    _ = run_command("take second -c 10")
+    sleeper = start_waiting("take second -c 10")
+    next = start_waiting("take second -c 10")
+    sleeper.signal(:stop)
+    sleep(2s)
+    sleeper.signal(:cont)
+    expect_admitted(next, start, 2.2s)
+    expect_admitted(sleeper, start, 3.3s)
+  })
+}
+
+test "a script is still served after its turn has been forgotten" with scenarios {
+  with_limits(() => {
+    _ = run_command("take second -c 10")
+    sleeper = start_waiting("take second -c 10")
+    sleeper.signal(:stop)
+    sleep(5s)
+    start = Clock.monotonic()
+    _ = run_command("take second -c 10")
+    sleeper.signal(:cont)
+    expect_admitted(sleeper, start, 1.1s)
+  })
+}
+
+test "a disk that's slower than the grace period doesn't keep a script out" with scenarios {
+  with_limits(() => {
+    set_disk_fault(:slow(300ms))
+    expect start_command("take second").wait_for_exit(10s) == 0
+  })
+}
+
+test "setting the date doesn't shorten or lengthen a wait" with scenarios {
+  with_limits(() => {
+    start = Clock.monotonic()
+    _ = run_command("take second -c 10")
+    move_clock(each(1h, -1h))
+    expect_admitted(start_waiting("take second"), start, 1.1s)
   })
 }

@@ -28,6 +28,12 @@ pub fn Meter.add(edit self, turn: Turn) {
   }
 }
 
+pub fn Meter.remove(edit self, turn: Turn) {
+  if turn.request.is_under(@limit) {
+    @usage.add(turn.at, turn.counts_until(@limit), -turn.request.cost)
+  }
+}
+
 // Moves the opening on to the first time at which this limit allows the request.
 pub fn Meter.delay(self, edit opening: Opening, request: Request) {
   if not request.is_under(@limit) { return }

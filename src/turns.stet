@@ -22,7 +22,8 @@ pub data Request { cost: Amount, limits: List<Name>, grace: Span }
 // Why a turn isn't any sooner.
 pub type Cause = limit(Name)
 
-pub data Turn { id: Int, request: Request, at: Int, cause: Cause? }
+// A turn `is_taken` once a process is waiting for it, or has used it. Only one process ever can.
+pub data Turn { id: Int, request: Request, at: Int, cause: Cause?, is_taken: Bool }
 
 pub fn Request.is_under(self, limit: Limit) -> Bool { @limits.has(limit.name) }
 
@@ -37,4 +38,12 @@ pub fn Turn.counts_until(self, limit: Limit) -> Int { @at + @request.span_under(
 
 pub fn Turn.still_counts(self, limit: Limit, now: Int) -> Bool {
   @counts_until(limit) > now and @request.is_under(limit)
+}
+
+pub type Verdict = wait(until: Int) | go | missed
+
+// What the process that has taken this turn should do. The turn was last seen in the ledger at
+// `seen_at`. A turn may be moved until its time comes, so it has to have been seen since then.
+pub fn Turn.verdict(self, seen_at: Int, now: Int) -> Verdict {
+  if now >= @deadline() { :missed } else if seen_at < @at { :wait(@at) } else { :go }
 }

@@ -2,6 +2,9 @@
 import ./meter { Meter, Opening }
 import ./turns { Amount, Limit, Name, Request, Span, Turn, day }
 
+// A waiting script finds out that its turn has moved by looking, so it needs this much notice.
+pub const notice = 250
+
 // All that has to be remembered between commands. The turns are in the order they were booked.
 pub data Books { limits: List<Limit> = [], turns: List<Turn> = [], next_id: Int = 1 }
 
@@ -44,6 +47,7 @@ pub fn Ledger.set_limit(edit self, name: Name, amount: Amount, window: Span) {
   limit = Limit { name, amount, window }
   meter = Meter.of(limit, @turns, @now) else fail Refusal.overbooked(limit)
   if @find_meter(name) is some(index) { @meters[index] = meter } else { @meters.push(meter) }
+  @move_up()
 }
 
 // Books the earliest turn that fits around all the others.
@@ -60,16 +64,54 @@ pub fn Ledger.take_turn(edit self, id: Int) -> Turn {
   if @now >= @turns[index].deadline() { return @rebook(id, @turns[index].request) }
 
   @turns[index].is_taken = true
+  @move_up()
   @turns[index]
 }
 
 // Replaces a turn that its script missed, and that may have been forgotten since, with a new one.
 pub fn Ledger.rebook(edit self, id: Int, request: Request) -> Turn {
   if @find_turn(id) is some(index) { _ = @remove(index) }
-  @append(id, request, is_taken: true)
+  _ = @append(id, request, is_taken: true)
+  @move_up()
+  @turns[@turns.size - 1]
+}
+
+// Frees a turn that wasn't used. One that has already been returned or forgotten needs nothing.
+pub fn Ledger.give_back(edit self, id: Int) {
+  if not 1 <= id < @next_id { fail Refusal.unknown_turn(id) }
+  index = @find_turn(id) else return
+  _ = @remove(index)
+  @move_up()
+}
+
+// Moves waiting scripts into any room that has come free, and offers it to them in the order they
+// booked. A turn that nobody is waiting for stays where it is, or its script would miss it.
+fn Ledger.move_up(edit self) {
+  soonest = @now + notice
+  loop {
+    // A turn that moves leaves room behind, which may suit one that has already been tried.
+    var has_moved = false
+    for index in 0..@turns.size {
+      if @turns[index].is_taken and @turns[index].at > soonest {
+        if @move_earlier(index, soonest) { has_moved = true }
+      }
+    }
+
+    if not has_moved { return }
+  }
+}
+
+// Returns whether the turn moved.
+fn Ledger.move_earlier(edit self, index: Int, soonest: Int) -> Bool {
+  turn = @remove(index)
+  opening = @first_opening(turn.request, soonest)
+  is_earlier = opening.at < turn.at
+  @insert(index, Turn { ..turn, at: min(opening.at, turn.at), cause: opening.cause })
+  is_earlier
 }
 
 fn Ledger.append(edit self, id: Int, request: Request, is_taken: Bool) -> Turn {
+  if @refusal(request) is some(reason) { fail reason }
   opening = @first_opening(request, @now)
   turn = Turn { id, request, at: opening.at, cause: opening.cause, is_taken }
   @insert(@turns.size, turn)
@@ -77,9 +119,7 @@ fn Ledger.append(edit self, id: Int, request: Request, is_taken: Bool) -> Turn {
 }
 
 // The first time from `from` on at which every one of the request's limits allows it.
-pub fn Ledger.first_opening(self, request: Request, from: Int) -> Opening {
-  if @refusal(request) is some(reason) { fail reason }
-
+fn Ledger.first_opening(self, request: Request, from: Int) -> Opening {
   // Waiting for one limit may run into a busy time of another, so ask them until they all agree.
   var opening = Opening { at: from, cause: none }
   loop {

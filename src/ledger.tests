@@ -110,3 +110,47 @@ test "a turn that nobody has taken can be asked for during a day" {
   expect in_time.take_turn(1).at == 9 + day
   expect too_late.take_turn(1) fails :unknown_turn(1)
 }
+
+fn Ledger.times(self) -> List<Int> { @turns.map(turn => turn.at) }
+
+// A ledger with this many turns that each fill the long limit, at 0, 1,010, 2,020 and so on.
+fn queue(size: Int, is_taken: Bool = true) -> Ledger {
+  var ledger = sample()
+  for _ in 0..size { _ = ledger.book(long(25), is_taken) }
+  ledger
+}
+
+test "returning a turn moves the waiting scripts up" {
+  var ledger = queue(4)
+  ledger.give_back(2)
+  expect ledger.times() == [0, 1010, 2020]
+  ledger.give_back(1)
+  expect ledger.times() == [notice, notice + 1010]
+}
+
+test "a turn that nobody is waiting for moves up only when it's taken" {
+  var ledger = queue(3, is_taken: false)
+  ledger.give_back(2)
+  expect ledger.times() == [0, 2020]
+  expect ledger.take_turn(3).at == 1010
+}
+
+test "a turn can be returned twice, but not before it's booked" {
+  var ledger = queue(2)
+  ledger.give_back(2)
+  ledger.give_back(2)
+  expect ledger.times() == [0]
+  expect ledger.give_back(each(0, 3)) fails :unknown_turn(_)
+}
+
+test "the room that a late script leaves goes to the next in line" {
+  var ledger = queue(2).at(10)
+  expect ledger.rebook(1, long(25)).at == 10 + notice + 1010
+  expect ledger.turns[0].at == 10 + notice
+}
+
+test "raising a limit moves the waiting scripts up" {
+  var ledger = queue(3)
+  ledger.set_limit("long", 50, 1000)
+  expect ledger.times() == [0, notice, 1010]
+}

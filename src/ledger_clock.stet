@@ -32,8 +32,10 @@ pub fn Stamp.advanced_to(self, take reading: Reading) -> Stamp {
   Stamp { time: @time + elapsed, reading }
 }
 
-// The ledger's time now. The stamp has to be one that this process made.
-pub fn Stamp.now(self) -> Int { @time + uptime() - @reading.uptime }
+// The stamp has to be one that this process made, so that it's from this boot.
+pub fn Stamp.advanced_to_now(self) -> Stamp {
+  @advanced_to(Reading { boot: @reading.boot, uptime: uptime(), date: Clock.now().ms() })
+}
 
 // The date at a time on the ledger's clock, unless someone sets it before then.
 pub fn Stamp.date_of(self, time: Int) -> Moment {

@@ -19,6 +19,8 @@ type Command =
   | book(limits: Names, RequestOptions)
   // wait for a turn that was booked
   | wait(id: Int)
+  // return a turn that wasn't used
+  | give_back(id: Int)
 
 data RequestOptions {
   cost: Amount = 1,       // how much of each limit the work uses
@@ -27,7 +29,7 @@ data RequestOptions {
 
 type Names = List<Name> where it.size > 0
 
-Command is cli.Cli { take_turn as "take" }
+Command is cli.Cli { take_turn as "take", give_back as "return" }
 RequestOptions is cli.Cli { cost as "-c --cost" }
 
 fn RequestOptions.request(self, limits: [Name]) -> Request {
@@ -47,15 +49,16 @@ fn run(command: Command, folder: Path) {
       _ = store.change(folder, ledger => ledger.set_limit(name, amount, durations.to_span(window)))
     }
     :take_turn(limits, options) => {
-      booked = store.change(folder, ledger => ledger.book(options.request(limits), is_taken: true))
+      booked = store.book(folder, options.request(limits), is_taken: true)
       waiting.wait_for_turn(folder, booked)
       io.write_stdout("{booked.value.id}\n")
     }
     :book(limits, options) => {
-      booked = store.change(folder, ledger => ledger.book(options.request(limits)))
+      booked = store.book(folder, options.request(limits), is_taken: false)
       io.write_stdout("{booked.value.id}\n")
     }
     :wait(id) => waiting.wait_for_turn(folder, store.change(folder, ledger => ledger.take_turn(id)))
+    :give_back(id) => _ = store.change(folder, ledger => ledger.give_back(id))
   }
 }
 
@@ -92,7 +95,8 @@ fn main() -> u8 {
   run(command, folder) catch e {
     return match e {
       Refusal(refusal) => report_refusal(refusal)
-      waiting.Interrupted(_) => report(:no_turn, "the wait was interrupted")
+      waiting.Ending(:interrupted) => report(:no_turn, "the wait was interrupted")
+      waiting.Ending(:returned(id)) => report(:no_turn, "turn {id} was returned")
       store.Damaged(_) => report(:broken, "the ledger is damaged, or is from a newer version")
       io.Error(error) => report(:broken, "{error}")
     }

@@ -166,3 +166,25 @@ test "setting the date doesn't shorten or lengthen a wait" with scenarios {
     expect_admitted(start_waiting("take second"), start, 1.1s)
   })
 }
+
+test "a returned turn goes to the script that's waiting" with scenarios {
+  with_limits(() => {
+    _ = run_command("take minute -c 25")
+    next = start_waiting("take minute -c 25")
+    sleep(5s)
+    start = Clock.monotonic()
+    expect run_command("return 1") == CommandResult {}
+    expect_admitted(next, start, 250ms)
+    expect run_command("return 3") == failure(4, "turn 3 isn't booked")
+  })
+}
+
+test "a script stops waiting if its turn is returned" with scenarios {
+  with_limits(() => {
+    _ = run_command("take minute -c 25")
+    next = start_waiting("take minute")
+    _ = run_command("return 2")
+    expect next.wait_for_exit(1s) == 4
+    expect (next.stdout(), next.stderr()) == ("", "pace: turn 2 was returned\n")
+  })
+}

@@ -3,26 +3,39 @@ import tasks
 import ./store { Outcome }
 import ./turns { Request, Turn, longest_span }
 
-// A sleep doesn't count the time that the machine is asleep, so the clock is read this often.
+// How often a waiting script looks for changes, which has to be well within `ledger.notice`. This
+// also bounds what's lost when the machine is suspended, since a sleep doesn't count that time.
 const poll_interval = 100
 
-pub data Interrupted {}
+// Why a wait ended without its turn.
+pub type Ending = interrupted | returned(id: Int)
 
 // Returns once the script may start its work, which it should then do at once.
 pub fn wait_for_turn(folder: Path, take booked: Outcome<Turn>) {
-  Outcome { value, stamp } = take booked
-  var turn = value
+  var seen = booked
   loop {
-    now = stamp.now()
-    match turn.verdict(now, now) {
+    seen = follow(folder, seen)
+    now = seen.stamp.advanced_to_now().time
+    match seen.value.verdict(seen.stamp.time, now) {
       :go => return
-      :wait(until) => sleep(min(until - now, poll_interval))
-      :missed => {
-        request = with_more_grace(turn.request)
-        turn = store.change(folder, ledger => ledger.rebook(turn.id, request)).value
-      }
+      :wait(until) => sleep((until - now).clamp(0, poll_interval))
+      :missed => seen = rebook(folder, seen.value)
     }
   }
+}
+
+// Finds out where the turn is now.
+fn follow(folder: Path, last: Outcome<Turn>) -> Outcome<Turn> {
+  Outcome { value, stamp, edition } = store.look_again(folder, last)
+  if value is some(turn) { return Outcome { value: turn, stamp, edition } }
+
+  // The ledger doesn't forget a turn before its deadline, so someone must have returned it.
+  if stamp.time < last.value.deadline() { fail Ending.returned(last.value.id) }
+  rebook(folder, last.value)
+}
+
+fn rebook(folder: Path, missed: Turn) -> Outcome<Turn> {
+  store.change(folder, ledger => ledger.rebook(missed.id, with_more_grace(missed.request)))
 }
 
 // With the same grace again, a script on a slow disk or a busy machine might miss every turn.
@@ -31,5 +44,5 @@ fn with_more_grace(request: Request) -> Request {
 }
 
 fn sleep(milliseconds: Int) {
-  if tasks.sleep(Duration.from_ms(milliseconds)) is not :woke { fail Interrupted {} }
+  if tasks.sleep(Duration.from_ms(milliseconds)) is not :woke { fail Ending.interrupted }
 }

@@ -39,14 +39,18 @@ fn is_remembered(turn: Turn, limits: [Limit], now: Int) -> Bool {
 }
 
 pub fn Ledger.close(take self) -> Books {
-  Books { limits: @meters.map(meter => meter.limit), turns: @turns, next_id: @next_id }
+  Books { limits: @limits(), turns: @turns, next_id: @next_id }
 }
+
+pub fn Ledger.limits(self) -> List<Limit> { @meters.map(meter => meter.limit) }
 
 // Adds a limit or changes one. It can't be made too small for what has already been promised.
 pub fn Ledger.set_limit(edit self, name: Name, amount: Amount, window: Span) {
-  limit = Limit { name, amount, window }
+  found = @find_meter(name)
+  paused_until = if found is some(index) { @meters[index].limit.paused_until } else { 0 }
+  limit = Limit { name, amount, window, paused_until }
   meter = Meter.of(limit, @turns, @now) else fail Refusal.overbooked(limit)
-  if @find_meter(name) is some(index) { @meters[index] = meter } else { @meters.push(meter) }
+  if found is some(index) { @meters[index] = meter } else { @meters.push(meter) }
   @move_up()
 }
 
@@ -82,6 +86,28 @@ pub fn Ledger.give_back(edit self, id: Int) {
   index = @find_turn(id) else return
   _ = @remove(index)
   @move_up()
+}
+
+// Pauses the limits with these names, or all of them if there are no names, and moves the turns
+// that are still to come out of the way.
+pub fn Ledger.pause(edit self, names: [Name], length: Span) {
+  if @unknown_name(names) is some(name) { fail Refusal.unknown_limit(name) }
+  for edit meter in @meters {
+    if names.is_empty() or names.has(meter.limit.name) { meter.pause(@now + length) }
+  }
+
+  // They all come off the books, and go back in the order they were booked. That includes those
+  // under other limits, or a turn that had to move might be pushed behind one that was booked after
+  // it.
+  var lifted = List<Turn>()
+  for index in reverse 0..@turns.size {
+    if @turns[index].at > @now { lifted.push(@remove(index)) }
+  }
+
+  for turn in reverse lifted {
+    opening = @first_opening(turn.request, turn.at)
+    @insert(@turns.size, Turn { ..turn, at: opening.at, cause: opening.cause else turn.cause })
+  }
 }
 
 // Moves waiting scripts into any room that has come free, and offers it to them in the order they
@@ -131,10 +157,7 @@ fn Ledger.first_opening(self, request: Request, from: Int) -> Opening {
 
 // Why the request could never be admitted, however long it waited.
 fn Ledger.refusal(self, request: Request) -> Refusal? {
-  for name in request.limits {
-    if @find_meter(name) is none { return :unknown_limit(name) }
-  }
-
+  if @unknown_name(request.limits) is some(name) { return :unknown_limit(name) }
   for meter in @meters {
     if request.is_under(meter.limit) and request.cost > meter.limit.amount {
       return :too_large(request.cost, meter.limit)
@@ -142,6 +165,10 @@ fn Ledger.refusal(self, request: Request) -> Refusal? {
   }
 
   none
+}
+
+fn Ledger.unknown_name(self, names: [Name]) -> Name? {
+  names.first_where(name => @find_meter(name) is none)
 }
 
 fn Ledger.find_meter(self, name: Name) -> Int? {

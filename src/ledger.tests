@@ -154,3 +154,49 @@ test "raising a limit moves the waiting scripts up" {
   ledger.set_limit("long", 50, 1000)
   expect ledger.times() == [0, notice, 1010]
 }
+
+test "a pause moves the later turns, and keeps their order" {
+  var ledger = queue(3)
+  ledger.pause(["long"], 1500)
+  expect ledger.times() == [0, 1500, 2510]
+  expect ledger.turns.map(turn => turn.cause) == [none, :pause("long"), :limit("long")]
+}
+
+test "a pause holds new requests under its own limits only" {
+  var ledger = sample()
+  ledger.pause(["long"], 500)
+  expect ledger.book(short(1)).at == 0
+  expect ledger.book(both(1)) is Turn { at: 500, cause: some(:pause("long")), .. }
+  ledger.pause([], 700)
+  expect ledger.book(short(1)).at == 700
+  expect ledger.pause(["short", "x"], 900) fails :unknown_limit("x")
+}
+
+test "a pause outlasts a shorter one, a return and a change of its limit" {
+  var ledger = queue(2)
+  ledger.pause([], 5000)
+  ledger.pause([], 10)
+  ledger.give_back(1)
+  ledger.set_limit("long", 100, 1000)
+  expect ledger.times() == [5000]
+  expect ledger.book(long(1)).at == 5000
+}
+
+test "a small request that slipped in ahead doesn't push a large one back after a pause" {
+  var ledger = sample()
+  _ = ledger.book(long(25))
+  expect ledger.book(both(10)).at == 1010
+  _ = ledger.book(short(10))
+  expect ledger.book(short(1)).at == 110
+  ledger.pause(["short"], 1000)
+  expect ledger.times() == [0, 0, 1010, 1120]
+}
+
+test "a turn that a pause moves stays ahead of later ones under other limits" {
+  var ledger = sample()
+  _ = ledger.book(short(10))
+  _ = ledger.book(both(10))
+  _ = ledger.book(short(1))
+  ledger.pause(["long"], 150)
+  expect ledger.times() == [0, 150, 260]
+}

@@ -21,6 +21,8 @@ type Command =
   | wait(id: Int)
   // return a turn that wasn't used
   | give_back(id: Int)
+  // admit nothing for a while under these limits, or under all of them
+  | pause(length: Length, limits: List<Name>)
 
 data RequestOptions {
   cost: Amount = 1,       // how much of each limit the work uses
@@ -51,14 +53,19 @@ fn run(command: Command, folder: Path) {
     :take_turn(limits, options) => {
       booked = store.book(folder, options.request(limits), is_taken: true)
       waiting.wait_for_turn(folder, booked)
-      io.write_stdout("{booked.value.id}\n")
+      io.write_stdout("{booked.ticket.turn.id}\n")
     }
     :book(limits, options) => {
       booked = store.book(folder, options.request(limits), is_taken: false)
-      io.write_stdout("{booked.value.id}\n")
+      io.write_stdout("{booked.ticket.turn.id}\n")
     }
-    :wait(id) => waiting.wait_for_turn(folder, store.change(folder, ledger => ledger.take_turn(id)))
+    :wait(id) => {
+      waiting.wait_for_turn(folder, store.change_turn(folder, ledger => ledger.take_turn(id)))
+    }
     :give_back(id) => _ = store.change(folder, ledger => ledger.give_back(id))
+    :pause(length, limits) => {
+      _ = store.change(folder, ledger => ledger.pause(limits, durations.to_span(length)))
+    }
   }
 }
 

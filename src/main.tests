@@ -188,3 +188,26 @@ test "a script stops waiting if its turn is returned" with scenarios {
     expect (next.stdout(), next.stderr()) == ("", "pace: turn 2 was returned\n")
   })
 }
+
+test "a pause holds the scripts that are waiting, and new ones" with scenarios {
+  with_limits(() => {
+    _ = run_command("take second -c 10")
+    waiting = start_waiting("take second -c 10")
+    start = Clock.monotonic()
+    expect run_command("pause 5s second") == CommandResult {}
+    new = start_waiting("take second")
+    expect run_command("take minute").exit_code == 0
+    expect_admitted(waiting, start, 5s)
+    expect_admitted(new, start, 6.1s)
+    expect run_command("pause 5s hour") == failure(2, "there's no limit named hour")
+  })
+}
+
+test "a pause holds a turn that has come but hasn't been used" with scenarios {
+  with_limits(() => {
+    _ = run_command("book second --grace {each("1s", "10s")}")
+    start = Clock.monotonic()
+    _ = run_command("pause 5s")
+    expect_admitted(start_waiting("wait 1"), start, 5s)
+  })
+}

@@ -34,9 +34,16 @@ pub fn Meter.remove(edit self, turn: Turn) {
   }
 }
 
+// A pause that's already under way is never shortened.
+pub fn Meter.pause(edit self, until: Int) { @limit.paused_until = max(@limit.paused_until, until) }
+
 // Moves the opening on to the first time at which this limit allows the request.
 pub fn Meter.delay(self, edit opening: Opening, request: Request) {
   if not request.is_under(@limit) { return }
+
+  if opening.at < @limit.paused_until {
+    opening = Opening { at: @limit.paused_until, cause: :pause(@limit.name) }
+  }
 
   at = @usage.first_gap(opening.at, request.span_under(@limit), @limit.amount - request.cost)
   if at > opening.at { opening = Opening { at, cause: :limit(@limit.name) } }

@@ -10,7 +10,7 @@ import crc
 import io
 import ./ledger { Books, Ledger }
 import ./ledger_clock { Reading, Stamp }
-import ./turns { Request, Turn }
+import ./turns { Request, Ticket, Turn }
 
 data Saved { stamp: Stamp, books: Books }
 
@@ -18,23 +18,36 @@ Saved is Bytes { is_saved = true }
 
 pub data Damaged {}
 
-// What a command got from the ledger, and when.
-pub data Outcome<R> { value: R, stamp: Stamp, edition: List<u8> }
+// A turn as it stood in an edition of the ledger, which was still the latest at the stamp.
+pub data Sighting { ticket: Ticket, edition: List<u8>, stamp: Stamp }
 
 // Books a turn. It's on the disk when this returns.
-pub fn book(folder: Path, request: Request, is_taken: Bool) -> Outcome<Turn> {
+pub fn book(folder: Path, request: Request, is_taken: Bool) -> Sighting {
   _lock = io.lock("{folder}/")
   edition = open_edition(folder).read_all()
   Saved { stamp, books } = load(folder).at(ledger_clock.read())
   var ledger = Ledger.open(books, stamp.time) else fail Damaged {}
-  turn = ledger.book(request, is_taken)
+  ticket = Ticket.of(ledger.book(request, is_taken), ledger.limits())
   save(folder, stamp, ledger)
-  Outcome { value: turn, stamp, edition }
+  Sighting { ticket, edition, stamp }
 }
 
-// Makes an edit that may move other scripts' turns. It's on the disk when this returns, and one
-// that fails changes nothing.
-pub fn change<R: Owned, E>(folder: Path, edit_ledger: fn(edit Ledger) -> R fails E) -> Outcome<R> {
+// Like `change`, for an edit that gives this process a turn.
+pub fn change_turn<E>(folder: Path, edit_ledger: fn(edit Ledger) -> Turn fails E) -> Sighting {
+  (ticket, edition, stamp) = change(folder, ledger => {
+    turn = edit_ledger(edit ledger)
+    Ticket.of(turn, ledger.limits())
+  })
+
+  Sighting { ticket, edition, stamp }
+}
+
+// Makes an edit that may move other scripts' turns, and returns its result, the new edition and the
+// time. It's on the disk when this returns, and one that fails changes nothing.
+pub fn change<R: Owned, E>(
+  folder: Path,
+  edit_ledger: fn(edit Ledger) -> R fails E,
+) -> (R, List<u8>, Stamp) {
   _lock = io.lock("{folder}/")
   saved = load(folder)
 
@@ -51,21 +64,24 @@ pub fn change<R: Owned, E>(folder: Path, edit_ledger: fn(edit Ledger) -> R fails
   edition_file.write_at(0, edition)
   save(folder, stamp, ledger)
   edition_file.unlock()
-  Outcome { value, stamp, edition }
+  (value, edition, stamp)
 }
 
-// Looks at a turn again, and returns none in its place if it's no longer booked.
-pub fn look_again(folder: Path, take last: Outcome<Turn>) -> Outcome<Turn?> {
+// Brings a sighting up to date. Returns false, and keeps the old ticket, if the turn is gone.
+pub fn look_again(folder: Path, edit seen: Sighting) -> Bool {
   edition_file = open_edition(folder)
   edition_file.lock(shared: true)
   edition = edition_file.read_all()
-  stamp = last.stamp.advanced_to_now()
-  if edition == last.edition { return Outcome { value: last.value, stamp, edition } }
+  seen.stamp = seen.stamp.advanced_to_now()
+  if edition == seen.edition { return true }
 
   contents = io.read("{folder}/ledger")
   edition_file.unlock()
-  saved = decode(contents) else fail Damaged {}
-  Outcome { value: saved.books.turns.last_where(turn => turn.id == last.value.id), stamp, edition }
+  Saved { books, .. } = decode(contents) else fail Damaged {}
+  turn = books.turns.last_where(turn => turn.id == seen.ticket.turn.id) else return false
+  seen.ticket = Ticket.of(turn, books.limits)
+  seen.edition = edition
+  true
 }
 
 // It needn't survive a power cut, since no waiting script does.

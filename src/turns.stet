@@ -13,14 +13,15 @@ fn is_name(text: Str) -> Bool {
     and text.bytes.all(byte => byte.is_letter() or byte.is_digit() or "._-:/".has(byte))
 }
 
-// At most `amount` may be admitted in any stretch of time as long as `window`.
-pub data Limit { name: Name, amount: Amount, window: Span }
+// At most `amount` may be admitted in any stretch of time as long as `window`, and nothing at all
+// before `paused_until`.
+pub data Limit { name: Name, amount: Amount, window: Span, paused_until: Int = 0 }
 
 // `grace` is how long the script has to start, once its turn has come.
 pub data Request { cost: Amount, limits: List<Name>, grace: Span }
 
 // Why a turn isn't any sooner.
-pub type Cause = limit(Name)
+pub type Cause = limit(Name) | pause(Name)
 
 // A turn `is_taken` once a process is waiting for it, or has used it. Only one process ever can.
 pub data Turn { id: Int, request: Request, at: Int, cause: Cause?, is_taken: Bool }
@@ -40,10 +41,25 @@ pub fn Turn.still_counts(self, limit: Limit, now: Int) -> Bool {
   @counts_until(limit) > now and @request.is_under(limit)
 }
 
+// A turn, and when the last pause of any of its limits ends. That's only after the turn's own time
+// if the pause was reported too late to move it.
+pub data Ticket { turn: Turn, paused_until: Int }
+
+pub fn Ticket.of(take turn: Turn, limits: [Limit]) -> Ticket {
+  var paused_until = 0
+  for limit in limits {
+    if turn.request.is_under(limit) { paused_until = max(paused_until, limit.paused_until) }
+  }
+
+  Ticket { turn, paused_until }
+}
+
 pub type Verdict = wait(until: Int) | go | missed
 
-// What the process that has taken this turn should do. The turn was last seen in the ledger at
-// `seen_at`. A turn may be moved until its time comes, so it has to have been seen since then.
-pub fn Turn.verdict(self, seen_at: Int, now: Int) -> Verdict {
-  if now >= @deadline() { :missed } else if seen_at < @at { :wait(@at) } else { :go }
+// What the process that has taken this turn should do. The ticket was up to date at `seen_at`. A
+// turn may be moved until its time comes, so it has to have been seen since then.
+pub fn Ticket.verdict(self, seen_at: Int, now: Int) -> Verdict {
+  start = max(@turn.at, @paused_until)
+  if max(start, now) >= @turn.deadline() { return :missed }
+  if seen_at < start { :wait(start) } else { :go }
 }

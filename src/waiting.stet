@@ -1,6 +1,6 @@
 // Waits for a turn that this process has taken.
 import tasks
-import ./store { Outcome }
+import ./store { Sighting }
 import ./turns { Request, Turn, longest_span }
 
 // How often a waiting script looks for changes, which has to be well within `ledger.notice`. This
@@ -11,35 +11,32 @@ const poll_interval = 100
 pub type Ending = interrupted | returned(id: Int)
 
 // Returns once the script may start its work, which it should then do at once.
-pub fn wait_for_turn(folder: Path, take booked: Outcome<Turn>) {
+pub fn wait_for_turn(folder: Path, take booked: Sighting) {
   var seen = booked
   loop {
-    seen = follow(folder, seen)
+    if not store.look_again(folder, edit seen) {
+      // The ledger doesn't forget a turn before its deadline, so someone must have returned it.
+      if seen.stamp.time < seen.ticket.turn.deadline() { fail Ending.returned(seen.ticket.turn.id) }
+      seen = rebook(folder, seen.ticket.turn, seen.stamp.time)
+    }
+
     now = seen.stamp.advanced_to_now().time
-    match seen.value.verdict(seen.stamp.time, now) {
+    match seen.ticket.verdict(seen.stamp.time, now) {
       :go => return
       :wait(until) => sleep((until - now).clamp(0, poll_interval))
-      :missed => seen = rebook(folder, seen.value)
+      :missed => seen = rebook(folder, seen.ticket.turn, now)
     }
   }
 }
 
-// Finds out where the turn is now.
-fn follow(folder: Path, last: Outcome<Turn>) -> Outcome<Turn> {
-  Outcome { value, stamp, edition } = store.look_again(folder, last)
-  if value is some(turn) { return Outcome { value: turn, stamp, edition } }
-
-  // The ledger doesn't forget a turn before its deadline, so someone must have returned it.
-  if stamp.time < last.value.deadline() { fail Ending.returned(last.value.id) }
-  rebook(folder, last.value)
-}
-
-fn rebook(folder: Path, missed: Turn) -> Outcome<Turn> {
-  store.change(folder, ledger => ledger.rebook(missed.id, with_more_grace(missed.request)))
+fn rebook(folder: Path, missed: Turn, now: Int) -> Sighting {
+  was_late = now >= missed.deadline()
+  request = if was_late { with_more_grace(missed.request) } else { missed.request }
+  store.change_turn(folder, ledger => ledger.rebook(missed.id, request))
 }
 
 // With the same grace again, a script on a slow disk or a busy machine might miss every turn.
-fn with_more_grace(request: Request) -> Request {
+fn with_more_grace(take request: Request) -> Request {
   Request { ..request, grace: min(request.grace * 2, longest_span) }
 }
 

@@ -2,6 +2,7 @@
 import cli
 import io
 import settings
+import sockets
 import system
 import ./durations { Length }
 import ./ledger { Refusal }
@@ -52,20 +53,35 @@ fn run(command: Command, folder: Path) {
     }
     :take_turn(limits, options) => {
       booked = store.book(folder, options.request(limits), is_taken: true)
-      waiting.wait_for_turn(folder, booked)
-      io.write_stdout("{booked.ticket.turn.id}\n")
+      hand_over(folder, booked.ticket.turn.id, () => {
+        waiting.wait_for_turn(folder, booked)
+        io.write_stdout("{booked.ticket.turn.id}\n")
+      })
     }
     :book(limits, options) => {
-      booked = store.book(folder, options.request(limits), is_taken: false)
-      io.write_stdout("{booked.ticket.turn.id}\n")
+      id = store.book(folder, options.request(limits), is_taken: false).ticket.turn.id
+      hand_over(folder, id, () => io.write_stdout("{id}\n"))
     }
     :wait(id) => {
-      waiting.wait_for_turn(folder, store.change_turn(folder, ledger => ledger.take_turn(id)))
+      taken = store.change_turn(folder, ledger => ledger.take_turn(id))
+      hand_over(folder, id, () => waiting.wait_for_turn(folder, taken))
     }
     :give_back(id) => _ = store.change(folder, ledger => ledger.give_back(id))
     :pause(length, limits) => {
       _ = store.change(folder, ledger => ledger.pause(limits, durations.to_span(length)))
     }
+  }
+}
+
+// Runs the steps that give a turn to the script. If they fail or a signal stops them, the script
+// won't use the turn, so it's returned.
+fn hand_over<E>(folder: Path, id: Int, steps: fn() fails E) {
+  steps() catch failure {
+    _ = as_cleanup(() => _ = store.change(folder, ledger => ledger.give_back(id))) catch _ {
+      Log.line("pace: turn {id} couldn't be returned, so it still counts")
+    }
+
+    fail failure
   }
 }
 
@@ -96,9 +112,7 @@ fn report_refusal(refusal: Refusal) -> u8 {
   }
 }
 
-fn main() -> u8 {
-  command = cli.read<Command>("pace") catch e { return cli.report(e) }
-  folder = shared_folder() catch e { return report(:mistaken, "{e}") }
+fn run_and_report(command: Command, folder: Path) -> u8 {
   run(command, folder) catch e {
     return match e {
       Refusal(refusal) => report_refusal(refusal)
@@ -110,4 +124,15 @@ fn main() -> u8 {
   }
 
   0
+}
+
+fn main() -> u8 {
+  command = cli.read<Command>("pace") catch e { return cli.report(e) }
+  folder = shared_folder() catch e { return report(:mistaken, "{e}") }
+  (exit_code, received) =
+    sockets.until_signal([:int, :term, :hup], 10s, () => run_and_report(command, folder))
+
+  // Shells expect a program to end by the signal that it received.
+  if received is some(signal) { Signals.exit_with_signal(signal) }
+  exit_code
 }

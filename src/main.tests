@@ -4,6 +4,7 @@ import server/scenarios {
   set_disk_fault, start_command, write_file,
 }
 import tasks
+import unix { SignalKind }
 
 const boot_id = "/proc/sys/kernel/random/boot_id"
 
@@ -209,5 +210,28 @@ test "a pause holds a turn that has come but hasn't been used" with scenarios {
     start = Clock.monotonic()
     _ = run_command("pause 5s")
     expect_admitted(start_waiting("wait 1"), start, 5s)
+  })
+}
+
+test "a script that's stopped by a signal returns its turn" with scenarios {
+  with_limits(() => {
+    start = Clock.monotonic()
+    _ = run_command("take minute -c 25")
+    stopped = start_waiting("take minute -c 25")
+    next = start_waiting("take minute -c 25")
+    (signal, exit_code) = each((SignalKind.hup, 129), (:int, 130), (:term, 143))
+    stopped.signal(signal)
+    expect stopped.wait_for_exit(1s) == exit_code
+    expect stopped.stdout() == ""
+    expect_admitted(next, start, 60.1s)
+  })
+}
+
+test "a turn whose id can't be printed is returned" with scenarios {
+  with_limits(() => {
+    process = start_command("{each("take", "book")} minute -c 25")
+    process.close_output()
+    expect process.wait_for_exit(1s) == 1
+    expect start_command("take minute -c 25").wait_for_exit(1s) == 0
   })
 }

@@ -96,7 +96,10 @@ fn load(folder: Path) -> Saved {
 }
 
 fn save(folder: Path, stamp: Stamp, take ledger: Ledger) {
-  io.save("{folder}/ledger", encode(Saved { stamp, books: ledger.close() }))
+  contents = encode(Saved { stamp, books: ledger.close() })
+
+  // If a signal cut the save short, the command couldn't tell whether it had a turn to return.
+  as_cleanup(() => io.save("{folder}/ledger", contents))
 }
 
 fn Saved.at(take self, reading: Reading) -> Saved {

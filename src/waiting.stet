@@ -22,14 +22,14 @@ pub fn wait_for_turn(folder: Path, take booked: Sighting) {
 
     now = seen.stamp.advanced_to_now().time
     match seen.ticket.verdict(seen.stamp.time, now) {
-      :go => return
+      :go => return if tasks.is_canceled() { fail Ending.interrupted }
       :wait(until) => sleep((until - now).clamp(0, poll_interval))
       :missed => seen = rebook(folder, seen.ticket.turn, now)
     }
   }
 }
 
-fn rebook(folder: Path, missed: Turn, now: Int) -> Sighting {
+fn rebook(folder: Path, take missed: Turn, now: Int) -> Sighting {
   was_late = now >= missed.deadline()
   request = if was_late { with_more_grace(missed.request) } else { missed.request }
   store.change_turn(folder, ledger => ledger.rebook(missed.id, request))

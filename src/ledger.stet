@@ -54,6 +54,12 @@ pub fn Ledger.set_limit(edit self, name: Name, amount: Amount, window: Span) {
   @move_up()
 }
 
+// When the request would start, if it were booked now.
+pub fn Ledger.quote(self, request: Request) -> Opening {
+  if @refusal(request) is some(reason) { fail reason }
+  @first_opening(request, @now)
+}
+
 // Books the earliest turn that fits around all the others.
 pub fn Ledger.book(edit self, request: Request, is_taken: Bool = false) -> Turn {
   turn = @append(@next_id, request, is_taken)
@@ -137,8 +143,7 @@ fn Ledger.move_earlier(edit self, index: Int, soonest: Int) -> Bool {
 }
 
 fn Ledger.append(edit self, id: Int, request: Request, is_taken: Bool) -> Turn {
-  if @refusal(request) is some(reason) { fail reason }
-  opening = @first_opening(request, @now)
+  opening = @quote(request)
   turn = Turn { id, request, at: opening.at, cause: opening.cause, is_taken }
   @insert(@turns.size, turn)
   turn

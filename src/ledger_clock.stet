@@ -36,8 +36,3 @@ pub fn Stamp.advanced_to(self, take reading: Reading) -> Stamp {
 pub fn Stamp.advanced_to_now(self) -> Stamp {
   @advanced_to(Reading { boot: @reading.boot, uptime: uptime(), date: Clock.now().ms() })
 }
-
-// The date at a time on the ledger's clock, unless someone sets it before then.
-pub fn Stamp.date_of(self, time: Int) -> Moment {
-  Moment.from_ms(@reading.date) + Duration.from_ms(time - @time)
-}

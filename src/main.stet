@@ -6,6 +6,7 @@ import sockets
 import system
 import ./durations { Length }
 import ./ledger { Refusal }
+import ./status
 import ./store
 import ./turns { Amount, Name, Request }
 import ./waiting
@@ -24,6 +25,8 @@ type Command =
   | give_back(id: Int)
   // admit nothing for a while under these limits, or under all of them
   | pause(length: Length, limits: List<Name>)
+  // show what's left of these limits, or of all of them, and which is causing the wait
+  | status(limits: List<Name>, RequestOptions)
 
 data RequestOptions {
   cost: Amount = 1,       // how much of each limit the work uses
@@ -46,9 +49,9 @@ fn shared_folder() -> Path fails settings.Invalid {
 }
 
 fn run(command: Command, folder: Path) {
-  io.make_folders(folder)
   match command {
     :limit(name, amount, window) => {
+      io.make_folders(folder)
       _ = store.change(folder, ledger => ledger.set_limit(name, amount, durations.to_span(window)))
     }
     :take_turn(limits, options) => {
@@ -69,6 +72,9 @@ fn run(command: Command, folder: Path) {
     :give_back(id) => _ = store.change(folder, ledger => ledger.give_back(id))
     :pause(length, limits) => {
       _ = store.change(folder, ledger => ledger.pause(limits, durations.to_span(length)))
+    }
+    :status(limits, options) => {
+      io.write_stdout(status.show(store.read(folder), options.request(limits)))
     }
   }
 }
@@ -100,11 +106,11 @@ fn report_refusal(refusal: Refusal) -> u8 {
   match refusal {
     :unknown_limit(name) => report(:mistaken, "there's no limit named {name}")
     :too_large(cost, limit) => {
-      allowed = "{limit.amount} per {durations.show(limit.window)}"
+      allowed = status.allowed_by(limit)
       report(:refused, "a cost of {cost} can never fit in {limit.name}, which allows {allowed}")
     }
     :overbooked(limit) => {
-      wanted = "{limit.amount} per {durations.show(limit.window)}"
+      wanted = status.allowed_by(limit)
       report(:refused, "the turns that count against {limit.name} wouldn't fit in {wanted}")
     }
     :unknown_turn(id) => report(:no_turn, "turn {id} isn't booked")

@@ -235,3 +235,19 @@ test "a turn whose id can't be printed is returned" with scenarios {
     expect start_command("take minute -c 25").wait_for_exit(1s) == 0
   })
 }
+
+test "status shows the limits without booking anything" with scenarios {
+  with_limits(() => {
+    _ = run_command("take minute -c 20")
+    before = read_file_bytes("team/ledger")
+    expect run_command("status minute -c 5").stdout == """
+      LIMIT   ALLOWS     USED  BOOKED  LEFT  PAUSED FOR
+      minute  25 per 1m    20       0     5  -
+
+      A cost of 5 could start now.
+
+      """
+    expect run_command("status hour") == failure(2, "there's no limit named hour")
+    expect read_file_bytes("team/ledger") == before
+  })
+}

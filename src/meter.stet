@@ -1,6 +1,6 @@
 // One limit, and how much of it is in use from the present on.
 import ./timeline { Change, Timeline }
-import ./turns { Cause, Limit, Request, Turn }
+import ./turns { Cause, Limit, Request, Span, Turn }
 
 pub type Meter { pub readonly limit: Limit, usage: Timeline }
 
@@ -36,6 +36,12 @@ pub fn Meter.remove(edit self, turn: Turn) {
 
 // A pause that's already under way is never shortened.
 pub fn Meter.pause(edit self, until: Int) { @limit.paused_until = max(@limit.paused_until, until) }
+
+// The largest cost that this limit would let start at `now`.
+pub fn Meter.allowance(self, now: Int, grace: Span) -> Int {
+  if now < @limit.paused_until { return 0 }
+  @limit.amount - Int(@usage.peak(now, now + grace + @limit.window - 1))
+}
 
 // Moves the opening on to the first time at which this limit allows the request.
 pub fn Meter.delay(self, edit opening: Opening, request: Request) {

@@ -21,6 +21,12 @@ pub data Damaged {}
 // A turn as it stood in an edition of the ledger, which was still the latest at the stamp.
 pub data Sighting { ticket: Ticket, edition: List<u8>, stamp: Stamp }
 
+// The ledger as it is now. A save replaces the whole file at once, so this needs no lock.
+pub fn read(folder: Path) -> Ledger {
+  Saved { stamp, books } = load(folder).at(ledger_clock.read())
+  Ledger.open(books, stamp.time) else fail Damaged {}
+}
+
 // Books a turn. It's on the disk when this returns.
 pub fn book(folder: Path, request: Request, is_taken: Bool) -> Sighting {
   _lock = io.lock("{folder}/")

@@ -1,0 +1,64 @@
+import ./ledger { Books }
+import ./turns { Amount, Name }
+
+fn request(cost: Amount, limits: [Name]) -> Request { Request { cost, limits, grace: 100 } }
+
+fn empty_ledger() -> Ledger {
+  Ledger.open(Books {}, 0) else panic("there are no turns yet")
+}
+
+fn busy_ledger() -> Ledger {
+  var ledger = empty_ledger()
+  ledger.set_limit("second", 10, 1000)
+  ledger.set_limit("minute", 25, 60_000)
+  ledger.set_limit("other", 3, 3_600_000)
+  for _ in 0..3 {
+    _ = ledger.book(request(10, ["second", "minute"]), is_taken: true)
+  }
+
+  _ = ledger.book(request(1, ["other"]))
+  _ = ledger.book(Request { ..request(1, ["other"]), grace: 1000 })
+  _ = ledger.book(request(2, ["other"]))
+  ledger.pause(["other"], 30_500)
+  Ledger.open(ledger.close(), 500) else panic("the turns fit")
+}
+
+test "the whole view" {
+  expect show(busy_ledger(), request(1, [])) == """
+    LIMIT   ALLOWS     USED  BOOKED  LEFT  PAUSED FOR
+    second  10 per 1s    10      20     0  -
+    minute  25 per 1m    10      20     5  -
+    other   3 per 1h      2       2     0  30s
+
+    TURN  COST  LIMITS         STATE    STARTS IN  HELD BY
+       4     1  other          missed   -          -
+       5     1  other          due      -          -
+       2    10  second,minute  waiting  0.6s       second
+       3    10  second,minute  waiting  59.6s      minute
+       6     2  other          booked   59m59.6s   other
+
+    A cost of 1 would wait 1h0.5s, held by other.
+
+    """
+}
+
+test "what's left is the largest cost that could start now" {
+  ledger = busy_ledger()
+  expect show(ledger, request(5, ["minute"])).ends_with("A cost of 5 could start now.\n")
+  expect show(ledger, request(6, ["minute"])).ends_with("would wait 1m0.7s, held by minute.\n")
+}
+
+test "only the limits that were asked for are shown" {
+  var ledger = busy_ledger()
+  ledger.set_limit("new", 7, 1000)
+  ledger.pause(["new"], 2000)
+  expect show(ledger, request(1, ["new"])) == """
+    LIMIT  ALLOWS    USED  BOOKED  LEFT  PAUSED FOR
+    new    7 per 1s     0       0     0  2s
+
+    A cost of 1 would wait 2s, held by the pause of new.
+
+    """
+}
+
+expect show(empty_ledger(), request(1, [])) == "There are no limits yet.\n"

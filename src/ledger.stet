@@ -114,6 +114,9 @@ pub fn Ledger.pause(edit self, names: [Name], length: Span) {
     opening = @first_opening(turn.request, turn.at)
     @insert(@turns.size, Turn { ..turn, at: opening.at, cause: opening.cause else turn.cause })
   }
+
+  // Scripts under other limits can use the room that the paused turns have left.
+  @move_up()
 }
 
 // Moves waiting scripts into any room that has come free, and offers it to them in the order they

@@ -200,3 +200,12 @@ test "a turn that a pause moves stays ahead of later ones under other limits" {
   ledger.pause(["long"], 150)
   expect ledger.times() == [0, 150, 260]
 }
+
+test "the room that a paused turn leaves goes to a script under other limits" {
+  var ledger = sample()
+  _ = ledger.book(long(25), is_taken: true)
+  _ = ledger.book(both(10), is_taken: true)
+  _ = ledger.book(long(25), is_taken: true)
+  ledger.pause(["short"], 5000)
+  expect ledger.times() == [0, 5000, 1010]
+}

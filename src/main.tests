@@ -1,7 +1,7 @@
 // These tests run the real main on a simulated machine.
 import server/scenarios {
-  CommandResult, HostProcess, check_concurrent, move_clock, read_file_bytes, run_command,
-  set_disk_fault, start_command, write_file,
+  CommandResult, HostProcess, check_concurrent, move_clock, power_loss, read_file_bytes,
+  run_command, set_disk_fault, start_command, write_file,
 }
 import tasks
 import unix { SignalKind }
@@ -249,5 +249,78 @@ test "status shows the limits without booking anything" with scenarios {
       """
     expect run_command("status hour") == failure(2, "there's no limit named hour")
     expect read_file_bytes("team/ledger") == before
+  })
+}
+
+// Runs the commands at once. Returns the cost of each `take` that was let through, and when.
+fn admissions(commands: [(Str, Int)]) -> List<(Int, MonotonicTime)> {
+  endings = tasks.map(commands, ((arguments, cost)) => {
+    exit_code = run_command(arguments).exit_code
+    (if exit_code == 0 { cost } else { 0 }, Clock.monotonic())
+  })
+
+  endings.filter(((cost, _)) => cost > 0)
+}
+
+fn expect_within(admitted: [(Int, MonotonicTime)], amount: Int, window: Duration) {
+  for (_, start) in admitted {
+    in_window = admitted.filter(((_, time)) => start <= time < start + window)
+    expect in_window.sum(((cost, _)) => cost) <= amount
+  }
+}
+
+test "scripts that run at once are all served, and stay within the limit" with scenarios {
+  with_limits(() => {
+    _ = run_command("book second -c 10")
+    admitted = simulate(only: [], () => admissions([
+      ("take second -c 6", 6),
+      ("take second -c 10", 10),
+      ("return 1", 0),
+      ("take second -c 4", 4),
+      ("pause 300ms", 0),
+      ("take second -c 5", 5),
+    ]))
+    expect admitted.size == 4
+    expect_within(admitted, 10, 1s)
+  })
+}
+
+test "whatever fails, what was admitted still counts" with scenarios {
+  with_limits(() => {
+    _ = run_command("limit hour 10 1h")
+    _ = run_command("book hour -c 2")
+    admitted =
+      simulate(() => admissions([("take hour -c 3", 3), ("take hour -c 4", 4), ("return 1", 0)]))
+    power_loss()
+    spent = admitted.sum(((cost, _)) => cost)
+    expect run_command("status hour").exit_code == 0
+    if spent > 0 {
+      expect run_command("status hour -c {11 - spent}").stdout.contains("would wait")
+    }
+  })
+}
+
+test "whatever fails, a pause that was acknowledged holds a waiting script" with scenarios {
+  with_limits(() => {
+    // The simulator may hold the pause up for seconds, so the script's turn has to be well after
+    // that.
+    _ = run_command("take minute -c 25")
+    script = start_waiting("take minute")
+    is_paused = simulate(() => run_command("pause 1h").exit_code == 0)
+    if is_paused {
+      expect script.wait_for_exit(70s) != 0
+      power_loss()
+      expect run_command("status").stdout.contains("held by the pause")
+    }
+  })
+}
+
+test "a reboot doesn't reset the limits, even if it resets the date" with scenarios {
+  with_limits(() => {
+    _ = run_command("take minute -c 25")
+    power_loss()
+    write_file(boot_id, "b")
+    move_clock(-24h)
+    expect run_command("status").stdout.contains("held by minute")
   })
 }

@@ -1,6 +1,6 @@
 // The rules for booking turns. Nothing here reads a clock or a file.
-import ./meter { Meter, Opening }
-import ./turns { Amount, Limit, Name, Request, Span, Turn, day }
+import ./meter { Meter }
+import ./turns { Amount, Cause, Limit, Name, Request, Span, Turn, day }
 
 // A waiting script finds out that its turn has moved by looking, so it needs this much notice.
 pub const notice = 250
@@ -15,6 +15,9 @@ pub type Ledger {
   pub readonly turns: List<Turn>,
   pub readonly next_id: Int,
 }
+
+// A time at which a request could start, and the cause of the longest stretch of its wait.
+pub data Opening { at: Int, cause: Cause? }
 
 pub type Refusal =
   | unknown_limit(Name)
@@ -155,11 +158,17 @@ fn Ledger.append(edit self, id: Int, request: Request, is_taken: Bool) -> Turn {
 // The first time from `from` on at which every one of the request's limits allows it.
 fn Ledger.first_opening(self, request: Request, from: Int) -> Opening {
   // Waiting for one limit may run into a busy time of another, so ask them until they all agree.
-  var opening = Opening { at: from, cause: none }
+  var at = from, cause: Cause? = none, longest_delay = 0
   loop {
-    asked = opening.at
-    for meter in @meters { meter.delay(edit opening, request) }
-    if opening.at == asked { return opening }
+    var next = at
+    for meter in @meters {
+      chance = meter.next_chance(request, at)
+      next = max(next, chance)
+      if chance - at > longest_delay { (cause, longest_delay) = (meter.cause_at(at), chance - at) }
+    }
+
+    if next == at { return Opening { at, cause } }
+    at = next
   }
 }
 

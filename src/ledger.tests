@@ -40,7 +40,7 @@ test "waiting for one limit can run into a busy time of another" {
   _ = ledger.book(long(25))
   expect ledger.book(both(10)).at == 1010
   expect ledger.book(short(10)).at == 0
-  expect ledger.book(both(1)) is Turn { at: 1120, cause: some(:limit("short")), .. }
+  expect ledger.book(both(1)) is Turn { at: 1120, cause: some(:limit("long")), .. }
 }
 
 test "a request that could never fit is refused, and books nothing" {
@@ -159,7 +159,7 @@ test "a pause moves the later turns, and keeps their order" {
   var ledger = queue(3)
   ledger.pause(["long"], 1500)
   expect ledger.times() == [0, 1500, 2510]
-  expect ledger.turns.map(turn => turn.cause) == [none, :pause("long"), :limit("long")]
+  expect ledger.turns.map(turn => turn.cause) == [none, :pause("long"), :pause("long")]
 }
 
 test "a pause holds new requests under its own limits only" {

@@ -4,9 +4,6 @@ import ./turns { Cause, Limit, Request, Span, Turn }
 
 pub type Meter { pub readonly limit: Limit, usage: Timeline }
 
-// A time at which a request could start.
-pub data Opening { at: Int, cause: Cause? }
-
 // Returns none if the turns don't fit in the limit.
 pub fn Meter.of(take limit: Limit, turns: [Turn], now: Int) -> Meter? {
   var changes = List<Change>()
@@ -43,14 +40,15 @@ pub fn Meter.allowance(self, now: Int, grace: Span) -> Int {
   @limit.amount - Int(@usage.peak(now, now + grace + @limit.window - 1))
 }
 
-// Moves the opening on to the first time at which this limit allows the request.
-pub fn Meter.delay(self, edit opening: Opening, request: Request) {
-  if not request.is_under(@limit) { return }
+// The first time from `from` on at which this limit might allow the request. That's `from` itself
+// only if it does allow it then.
+pub fn Meter.next_chance(self, request: Request, from: Int) -> Int {
+  if not request.is_under(@limit) { return from }
+  if from < @limit.paused_until { return @limit.paused_until }
+  @usage.first_gap(from, request.span_under(@limit), @limit.amount - request.cost)
+}
 
-  if opening.at < @limit.paused_until {
-    opening = Opening { at: @limit.paused_until, cause: :pause(@limit.name) }
-  }
-
-  at = @usage.first_gap(opening.at, request.span_under(@limit), @limit.amount - request.cost)
-  if at > opening.at { opening = Opening { at, cause: :limit(@limit.name) } }
+// What to blame, if this limit doesn't allow a request at that time.
+pub fn Meter.cause_at(self, time: Int) -> Cause {
+  if time < @limit.paused_until { :pause(@limit.name) } else { :limit(@limit.name) }
 }

@@ -6,6 +6,7 @@ import sockets
 import system
 import ./durations { Length }
 import ./ledger { Refusal }
+import ./ledger_file
 import ./status
 import ./store
 import ./turns { Amount, Name, Request }
@@ -124,7 +125,7 @@ fn run_and_report(command: Command, folder: Path) -> u8 {
       Refusal(refusal) => report_refusal(refusal)
       waiting.Ending(:interrupted) => report(:no_turn, "the wait was interrupted")
       waiting.Ending(:returned(id)) => report(:no_turn, "turn {id} was returned")
-      store.Damaged(_) => report(:broken, "the ledger is damaged, or is from a newer version")
+      ledger_file.Damaged(_) => report(:broken, "the ledger is damaged, or is from a newer version")
       io.Error(error) => report(:broken, "{error}")
     }
   }

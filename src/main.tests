@@ -64,9 +64,11 @@ test "a wrong command line exits with 2" with scenarios {
   })
 }
 
-test "a damaged ledger is reported, and is left as it is" (position: u8, is_cut: Bool)
+test "a damaged ledger is reported, and is left as it is" (position: u16, is_cut: Bool)
     with scenarios {
   with_limits(() => {
+    _ = run_command("take minute -c 5")
+    sleep(1s)
     _ = run_command("book minute -c 20")
     var contents = read_file_bytes("team/ledger") else panic("it was just saved")
     index = Int(position) % contents.size
@@ -322,5 +324,18 @@ test "a reboot doesn't reset the limits, even if it resets the date" with scenar
     write_file(boot_id, "b")
     move_clock(-24h)
     expect run_command("status").stdout.contains("held by minute")
+  })
+}
+
+test "a script that sleeps through a move to an earlier turn is booked again" with scenarios {
+  with_limits(() => {
+    _ = run_command("take minute -c 25")
+    sleeper = start_waiting("take minute -c 25")
+    sleeper.signal(:stop)
+    _ = run_command("return 1")
+    sleep(5s)
+    _ = run_command("book second")
+    sleeper.signal(:cont)
+    expect sleeper.wait_for_exit(1s) == 0
   })
 }

@@ -5,34 +5,26 @@
 // `edition` has a few random bytes, which change whenever a waiting script's turn may have. So a
 // script can wait by watching this small file. Its lock is separate, so that a crowd of scripts
 // that are booking can't keep one from starting on time.
-import bytes { Bytes }
-import crc
 import io
 import ./ledger { Books, Ledger }
-import ./ledger_clock { Reading, Stamp }
+import ./ledger_clock { Stamp }
+import ./ledger_file { Damaged, Saved }
 import ./turns { Request, Ticket, Turn }
-
-data Saved { stamp: Stamp, books: Books }
-
-Saved is Bytes { is_saved = true }
-
-pub data Damaged {}
 
 // A turn as it stood in an edition of the ledger, which was still the latest at the stamp.
 pub data Sighting { ticket: Ticket, edition: List<u8>, stamp: Stamp }
 
 // The ledger as it is now. A save replaces the whole file at once, so this needs no lock.
 pub fn read(folder: Path) -> Ledger {
-  Saved { stamp, books } = load(folder).at(ledger_clock.read())
-  Ledger.open(books, stamp.time) else fail Damaged {}
+  (ledger, _) = open_now(load(folder))
+  ledger
 }
 
 // Books a turn. It's on the disk when this returns.
 pub fn book(folder: Path, request: Request, is_taken: Bool) -> Sighting {
   _lock = io.lock("{folder}/")
   edition = open_edition(folder).read_all()
-  Saved { stamp, books } = load(folder).at(ledger_clock.read())
-  var ledger = Ledger.open(books, stamp.time) else fail Damaged {}
+  var (ledger, stamp) = open_now(load(folder))
   ticket = Ticket.of(ledger.book(request, is_taken), ledger.limits())
   save(folder, stamp, ledger)
   Sighting { ticket, edition, stamp }
@@ -61,8 +53,7 @@ pub fn change<R: Owned, E>(
   // in which case so does the edit, or it will see the new edition before it starts.
   edition_file = open_edition(folder)
   edition_file.lock()
-  Saved { stamp, books } = saved.at(ledger_clock.read())
-  var ledger = Ledger.open(books, stamp.time) else fail Damaged {}
+  var (ledger, stamp) = open_now(saved)
   value = edit_ledger(edit ledger)
 
   // This comes first, so that a crash can't leave a change that nobody was told of.
@@ -81,47 +72,42 @@ pub fn look_again(folder: Path, edit seen: Sighting) -> Bool {
   seen.stamp = seen.stamp.advanced_to_now()
   if edition == seen.edition { return true }
 
-  contents = io.read("{folder}/ledger")
+  file = io.open("{folder}/ledger")
   edition_file.unlock()
-  Saved { books, .. } = decode(contents) else fail Damaged {}
-  turn = books.turns.last_where(turn => turn.id == seen.ticket.turn.id) else return false
-  seen.ticket = Ticket.of(turn, books.limits)
+
+  // Every waiting script does this at once, so only one whose turn isn't in the front reads on.
+  id = seen.ticket.turn.id
+  seen.ticket = find_ticket(ledger_file.read_front(file).books, id)
+    else find_ticket(ledger_file.read_all(file).books, id)
+    else return false
   seen.edition = edition
   true
+}
+
+fn find_ticket(books: Books, id: Int) -> Ticket? {
+  Ticket.of(try books.turns.last_where(turn => turn.id == id), books.limits)
 }
 
 // It needn't survive a power cut, since no waiting script does.
 fn open_edition(folder: Path) -> io.File { io.open_to_write("{folder}/edition", durable: false) }
 
 fn load(folder: Path) -> Saved {
-  contents = io.read("{folder}/ledger") catch io.Error { reason: :missing, .. } {
+  file = io.open("{folder}/ledger") catch io.Error { reason: :missing, .. } {
     return Saved { stamp: Stamp { time: 0, reading: ledger_clock.read() }, books: Books {} }
   }
 
-  decode(contents) else fail Damaged {}
+  ledger_file.read_all(file)
 }
 
 fn save(folder: Path, stamp: Stamp, take ledger: Ledger) {
-  contents = encode(Saved { stamp, books: ledger.close() })
+  contents = ledger_file.encode(Saved { stamp, books: ledger.close() })
 
   // If a signal cut the save short, the command couldn't tell whether it had a turn to return.
   as_cleanup(() => io.save("{folder}/ledger", contents))
 }
 
-fn Saved.at(take self, reading: Reading) -> Saved {
-  Saved { stamp: @stamp.advanced_to(reading), books: @books }
-}
-
-// The file ends with a checksum, since a damaged cost or time would still read as a number.
-fn encode(saved: Saved) -> List<u8> {
-  var contents = bytes.encode(saved)
-  contents.put_le32(crc.crc32(0, contents))
-  contents
-}
-
-fn decode(contents: [u8]) -> Saved? {
-  checksum = try contents.le32(contents.size - 4)
-  body = contents[..contents.size - 4]
-  if crc.crc32(0, body) != checksum { return none }
-  bytes.try_decode<Saved>(body)
+fn open_now(take saved: Saved) -> (Ledger, Stamp) {
+  stamp = saved.stamp.advanced_to(ledger_clock.read())
+  ledger = Ledger.open(saved.books, stamp.time) else fail Damaged {}
+  (ledger, stamp)
 }

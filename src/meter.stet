@@ -6,14 +6,21 @@ pub type Meter { pub readonly limit: Limit, usage: Timeline }
 
 // Returns none if the turns don't fit in the limit.
 pub fn Meter.of(take limit: Limit, turns: [Turn], now: Int) -> Meter? {
-  var changes = List<Change>()
+  // The turns that have begun are added up, so that a search doesn't have to pass each one's start.
+  var changes = List<Change>(), begun = 0
   for turn in turns {
-    if turn.still_counts(limit, now) {
+    if not turn.still_counts(limit, now) { continue }
+
+    changes.push(Change { at: turn.counts_until(limit), by: -turn.request.cost })
+    if turn.at > now {
       changes.push(Change { at: turn.at, by: turn.request.cost })
-      changes.push(Change { at: turn.counts_until(limit), by: -turn.request.cost })
+    } else {
+      if turn.request.cost > limit.amount - begun { return none }
+      begun += turn.request.cost
     }
   }
 
+  changes.push(Change { at: now, by: begun })
   usage = Timeline.of(changes)
   if usage.peak(now, Int.max_value()) > limit.amount { return none }
   Meter { limit, usage }

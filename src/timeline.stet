@@ -3,11 +3,13 @@
 // The level changes by `by` at the time `at`.
 pub data Change { at: Int, by: Int }
 
-pub type Timeline { changes: List<Change> }
+// The changes are in order of time, and the level never rises after `last_rise`.
+pub type Timeline { changes: List<Change>, last_rise: Int }
 
 pub fn Timeline.of(take changes: List<Change>) -> Timeline {
   changes.sort_by_int(change => change.at)
-  Timeline { changes }
+  last_rise = changes.last_where(change => change.by > 0)?.at else Int.min_value()
+  Timeline { changes, last_rise }
 }
 
 // Raises the level from `from` up to but not including `until`. A negative amount lowers it.
@@ -17,8 +19,17 @@ pub fn Timeline.add(edit self, from: Int, until: Int, amount: Int) {
 }
 
 fn Timeline.insert(edit self, change: Change) {
-  index = @changes.partition_point(other => other.at <= change.at)
-  @changes.insert(index, change)
+  first = @changes.partition_point(other => other.at < change.at)
+  end = @changes.partition_point(other => other.at <= change.at)
+
+  // Undoing a fall mustn't count as a rise, or later searches would have to go that far.
+  if @changes[first..end].find(Change { at: change.at, by: -change.by }) is some(offset) {
+    _ = @changes.remove(first + offset)
+    return
+  }
+
+  @changes.insert(end, change)
+  if change.by > 0 { @last_rise = max(@last_rise, change.at) }
 }
 
 // The highest level from `first` to `last`, including both.
@@ -48,8 +59,12 @@ pub fn Timeline.first_gap(self, from: Int, length: Int, ceiling: Int) -> Int {
   var level: i128 = 0, start = from, since = from
   for change in @changes {
     if change.at > since {
-      if level > ceiling { start = change.at }
-      if change.at - start >= length { break }
+      if level > ceiling {
+        start = change.at
+      } else if change.at - start >= length or change.at > @last_rise {
+        break
+      }
+
       since = change.at
     }
 

@@ -1,5 +1,6 @@
 // The rules for booking turns. Nothing here reads a clock or a file.
 import ./meter { Meter }
+import ./promises { allows, are_within, has_room, load, share }
 import ./turns { Amount, Cause, Limit, Name, Request, Span, Turn, day }
 
 // A waiting script finds out that its turn has moved by looking, so it needs this much notice.
@@ -15,6 +16,53 @@ pub type Ledger {
   pub readonly turns: List<Turn>,
   pub readonly next_id: Int,
 }
+  // The costs admitted in any window never add up to more than its limit.
+  claim every meter in @meters { are_within(@turns, meter.limit, @now) }
+  claim every meter in @meters { meter.tracks(@turns, @now) }
+
+// Whether every limit would allow the request a turn at this time.
+pub spec fn Ledger.allows(self, request: Request, at: Int) -> Bool {
+  every meter in @meters { allows(@turns, meter.limit, request, at) }
+}
+
+pub spec fn Ledger.is_earliest(self, request: Request, from: Int, at: Int) -> Bool {
+  at >= from
+    and @allows(request, at)
+    and every earlier in from..at { not @allows(request, earlier) }
+}
+
+// Whether all of the request's limits exist, and none is smaller than its cost.
+pub spec fn Ledger.could_ever_fit(self, request: Request) -> Bool {
+  (every name in request.limits {
+    any meter in @meters { meter.limit.name == name }
+  })
+    and every meter in @meters {
+      if request.limits.has(meter.limit.name) { request.cost <= meter.limit.amount }
+    }
+}
+
+spec fn Ledger.has_room_for(self, turn: Turn) -> Bool {
+  every meter in @meters { has_room(@turns, meter.limit, turn.request, turn.at) }
+}
+
+pub spec fn Ledger.has_limits_of(self, other: Ledger) -> Bool {
+  @now == other.now
+    and @meters.size == other.meters.size
+    and every i in 0..@meters.size { @meters[i].limit == other.meters[i].limit }
+}
+
+// Whether these are the same turns, and each is either untouched, or is a waiting script's that
+// hadn't begun and is now no later.
+pub spec fn only_moved_up(before: [Turn], after: [Turn], now: Int) -> Bool {
+  after.size == before.size and every i in 0..before.size { is_moved_up(before[i], after[i], now) }
+}
+
+pub spec fn is_moved_up(before: Turn, after: Turn, now: Int) -> Bool {
+  after == before
+    or (before.is_taken
+      and now + notice <= after.at <= before.at
+      and after == Turn { ..before, at: after.at, cause: after.cause })
+}
 
 // A time at which a request could start, and the cause of the longest stretch of its wait.
 pub data Opening { at: Int, cause: Cause? }
@@ -28,6 +76,22 @@ pub type Refusal =
 
 // Forgets the turns that no longer count. Returns none if the rest don't fit in their limits.
 pub fn Ledger.open(take books: Books, now: Int) -> Ledger? {
+  // Nothing that could still count is forgotten.
+  claim if result is some(ledger) {
+    ledger.now == now and ledger.meters.map(meter => meter.limit) == (old books).limits
+  }
+
+  claim if result is some(ledger) {
+    every turn in (old books).turns {
+      every limit in (old books).limits {
+        if turn.request.limits.has(limit.name)
+            and turn.at + turn.request.grace + limit.window > now {
+          ledger.turns.has(turn)
+        }
+      }
+    }
+  }
+
   Books { limits, turns: all_turns, next_id } = take books
   var turns = all_turns, meters = List<Meter>()
   turns.retain(turn => is_remembered(turn, limits, now))
@@ -59,12 +123,26 @@ pub fn Ledger.set_limit(edit self, name: Name, amount: Amount, window: Span) {
 
 // When the request would start, if it were booked now.
 pub fn Ledger.quote(self, request: Request) -> Opening {
+  claim succeeds == @could_ever_fit(request)
+  claim if succeeds { @is_earliest(request, @now, result.at) }
+
   if @refusal(request) is some(reason) { fail reason }
   @first_opening(request, @now)
 }
 
 // Books the earliest turn that fits around all the others.
 pub fn Ledger.book(edit self, request: Request, is_taken: Bool = false) -> Turn {
+  // A request that could never fit is refused and books nothing, and no other is refused.
+  claim succeeds == (old self).could_ever_fit(request)
+  claim if fails { identical(self, old self) }
+
+  // It gets the earliest turn, and no turn that's already booked moves.
+  claim if succeeds {
+    result.request == request and (old self).is_earliest(request, @now, result.at)
+  }
+
+  claim if succeeds { @turns == old @turns + [result] and @has_limits_of(old self) }
+
   turn = @append(@next_id, request, is_taken)
   @next_id += 1
   turn
@@ -91,6 +169,14 @@ pub fn Ledger.rebook(edit self, id: Int, request: Request) -> Turn {
 
 // Frees a turn that wasn't used. One that has already been returned or forgotten needs nothing.
 pub fn Ledger.give_back(edit self, id: Int) {
+  // Only the turn with that id is removed, and nobody's turn gets later.
+  claim match (old @turns).find_last_where(turn => turn.id == id) {
+    some(index) if 1 <= id < @next_id => only_moved_up((old @turns).without(index), @turns, @now)
+    else => @turns == old @turns
+  }
+
+  claim @has_limits_of(old self)
+
   if not 1 <= id < @next_id { fail Refusal.unknown_turn(id) }
   index = @find_turn(id) else return
   _ = @remove(index)
@@ -100,36 +186,65 @@ pub fn Ledger.give_back(edit self, id: Int) {
 // Pauses the limits with these names, or all of them if there are no names, and moves the turns
 // that are still to come out of the way.
 pub fn Ledger.pause(edit self, names: [Name], length: Span) {
+  claim if succeeds {
+    every meter in @meters {
+      if names.is_empty() or names.has(meter.limit.name) {
+        meter.limit.paused_until >= @now + length
+      }
+    }
+  }
+
+  // A turn that has begun may be in use, so it has to stay where it is.
+  claim every turn in old @turns { turn.at > @now or @turns.has(turn) }
+
   if @unknown_name(names) is some(name) { fail Refusal.unknown_limit(name) }
   for edit meter in @meters {
     if names.is_empty() or names.has(meter.limit.name) { meter.pause(@now + length) }
   }
 
-  // They all come off the books, and go back in the order they were booked. That includes those
-  // under other limits, or a turn that had to move might be pushed behind one that was booked after
-  // it.
-  var lifted = List<Turn>()
-  for index in reverse 0..@turns.size {
-    if @turns[index].at > @now { lifted.push(@remove(index)) }
-  }
-
-  for turn in reverse lifted {
-    opening = @first_opening(turn.request, turn.at)
-    @insert(@turns.size, Turn { ..turn, at: opening.at, cause: opening.cause else turn.cause })
-  }
+  @move_back()
 
   // Scripts under other limits can use the room that the paused turns have left.
   @move_up()
 }
 
+// Takes all the turns that are still to come off the books, and puts them back in the order they
+// were booked, each no earlier than it was. That includes those under limits that aren't paused, or
+// a turn that had to move might be pushed behind one that was booked after it.
+fn Ledger.move_back(edit self) {
+  claim @has_limits_of(old self)
+  claim every turn in old @turns { turn.at > @now or @turns.has(turn) }
+
+  var lifted = List<Turn>()
+  for index in reverse 0..@turns.size {
+    invariant @has_limits_of(old self)
+
+    if @turns[index].at > @now { lifted.push(@remove(index)) }
+  }
+
+  for turn in reverse lifted {
+    invariant @has_limits_of(old self)
+
+    opening = @first_opening(turn.request, turn.at)
+    @insert(@turns.size, Turn { ..turn, at: opening.at, cause: opening.cause else turn.cause })
+  }
+}
+
 // Moves waiting scripts into any room that has come free, and offers it to them in the order they
 // booked. A turn that nobody is waiting for stays where it is, or its script would miss it.
 fn Ledger.move_up(edit self) {
+  claim only_moved_up(old @turns, @turns, @now) and @has_limits_of(old self)
+  claim @next_id == old @next_id
+
   soonest = @now + notice
   loop {
+    invariant only_moved_up(old @turns, @turns, @now) and @has_limits_of(old self)
+
     // A turn that moves leaves room behind, which may suit one that has already been tried.
     var has_moved = false
     for index in 0..@turns.size {
+      invariant only_moved_up(old @turns, @turns, @now) and @has_limits_of(old self)
+
       if @turns[index].is_taken and @turns[index].at > soonest {
         if @move_earlier(index, soonest) { has_moved = true }
       }
@@ -141,6 +256,15 @@ fn Ledger.move_up(edit self) {
 
 // Returns whether the turn moved.
 fn Ledger.move_earlier(edit self, index: Int, soonest: Int) -> Bool {
+  proved require 0 <= index < @turns.size and @now <= soonest <= @turns[index].at
+  claim @has_limits_of(old self) and @next_id == old @next_id
+  claim @turns.size == (old @turns).size and soonest <= @turns[index].at <= (old @turns)[index].at
+  claim @turns == (old @turns).with_item_at(index, Turn {
+    ..(old @turns)[index],
+    at: @turns[index].at,
+    cause: @turns[index].cause,
+  })
+
   turn = @remove(index)
   opening = @first_opening(turn.request, soonest)
   is_earlier = opening.at < turn.at
@@ -149,6 +273,14 @@ fn Ledger.move_earlier(edit self, index: Int, soonest: Int) -> Bool {
 }
 
 fn Ledger.append(edit self, id: Int, request: Request, is_taken: Bool) -> Turn {
+  claim succeeds == (old self).could_ever_fit(request)
+  claim if fails { identical(self, old self) }
+  claim if succeeds {
+    result.request == request and (old self).is_earliest(request, @now, result.at)
+  }
+
+  claim if succeeds { @turns == old @turns + [result] and @has_limits_of(old self) }
+
   opening = @quote(request)
   turn = Turn { id, request, at: opening.at, cause: opening.cause, is_taken }
   @insert(@turns.size, turn)
@@ -157,12 +289,21 @@ fn Ledger.append(edit self, id: Int, request: Request, is_taken: Bool) -> Turn {
 
 // The first time from `from` on at which every one of the request's limits allows it.
 fn Ledger.first_opening(self, request: Request, from: Int) -> Opening {
+  proved require from >= @now
+  claim @is_earliest(request, from, result.at)
+
   // Waiting for one limit may run into a busy time of another, so ask them until they all agree.
   var at = from, cause: Cause? = none, longest_delay = 0
   loop {
+    invariant at >= from and every earlier in from..at { not @allows(request, earlier) }
+
     var next = at
-    for meter in @meters {
-      chance = meter.next_chance(request, at)
+    for index, meter in @meters {
+      invariant next >= at and every earlier in at..next { not @allows(request, earlier) }
+      invariant next > at
+        or every asked in @meters[..index] { allows(@turns, asked.limit, request, at) }
+
+      chance = meter.next_chance(request, at, proof_only(@turns))
       next = max(next, chance)
       if chance - at > longest_delay { (cause, longest_delay) = (meter.cause_at(at), chance - at) }
     }
@@ -174,6 +315,8 @@ fn Ledger.first_opening(self, request: Request, from: Int) -> Opening {
 
 // Why the request could never be admitted, however long it waited.
 fn Ledger.refusal(self, request: Request) -> Refusal? {
+  claim (result is none) == @could_ever_fit(request)
+
   if @unknown_name(request.limits) is some(name) { return :unknown_limit(name) }
   for meter in @meters {
     if request.is_under(meter.limit) and request.cost > meter.limit.amount {
@@ -195,11 +338,19 @@ fn Ledger.find_meter(self, name: Name) -> Int? {
 fn Ledger.find_turn(self, id: Int) -> Int? { @turns.find_last_where(turn => turn.id == id) }
 
 fn Ledger.insert(edit self, index: Int, take turn: Turn) {
+  proved require @has_room_for(turn)
+  claim @turns == (old @turns)[..index] + [old turn] + (old @turns)[index..]
+  claim @has_limits_of(old self) and @next_id == old @next_id
+
   for edit meter in @meters { meter.add(turn) }
   @turns.insert(index, turn)
 }
 
 fn Ledger.remove(edit self, index: Int) -> Turn {
+  claim result == (old @turns)[index] and @turns == (old @turns).without(index)
+  claim if result.at >= @now { @has_room_for(result) }
+  claim @has_limits_of(old self) and @next_id == old @next_id
+
   turn = @turns.remove(index)
   for edit meter in @meters { meter.remove(turn) }
   turn

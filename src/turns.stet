@@ -46,6 +46,11 @@ pub fn Turn.still_counts(self, limit: Limit, now: Int) -> Bool {
 pub data Ticket { turn: Turn, paused_until: Int }
 
 pub fn Ticket.of(take turn: Turn, limits: [Limit]) -> Ticket {
+  claim result.turn == old turn
+  claim every limit in limits {
+    if result.turn.request.limits.has(limit.name) { result.paused_until >= limit.paused_until }
+  }
+
   var paused_until = 0
   for limit in limits {
     if turn.request.is_under(limit) { paused_until = max(paused_until, limit.paused_until) }
@@ -59,6 +64,11 @@ pub type Verdict = wait(until: Int) | go | missed
 // What the process that has taken this turn should do. The ticket was up to date at `seen_at`. A
 // turn may be moved until its time comes, so it has to have been seen since then.
 pub fn Ticket.verdict(self, seen_at: Int, now: Int) -> Verdict {
+  claim (result is :go)
+    == (seen_at >= @turn.at
+      and seen_at >= @paused_until
+      and max(now, @paused_until) < @turn.at + @turn.request.grace)
+
   start = max(@turn.at, @paused_until)
   if max(start, now) >= @turn.deadline() { return :missed }
   if seen_at < start { :wait(start) } else { :go }

@@ -1,7 +1,7 @@
 // Waits for a turn that this process has taken.
 import tasks
 import ./store { Sighting }
-import ./turns { Request, Turn, longest_span }
+import ./turns { Request, Ticket, Turn, longest_span }
 
 // How often a waiting script looks for changes, which has to be well within `ledger.notice`. This
 // also bounds what's lost when the machine is suspended, since a sleep doesn't count that time.
@@ -12,6 +12,8 @@ pub type Ending = interrupted | returned(id: Int)
 
 // Returns once the script may start its work, which it should then do at once.
 pub fn wait_for_turn(folder: Path, take booked: Sighting) {
+  claim if succeeds { last Ticket.verdict returned :go }
+
   var seen = booked
   loop {
     if not store.look_again(folder, edit seen) {

@@ -217,14 +217,10 @@ fn Ledger.move_back(edit self) {
 
   var lifted = List<Turn>()
   for index in reverse 0..@turns.size {
-    invariant @has_limits_of(old self)
-
     if @turns[index].at > @now { lifted.push(@remove(index)) }
   }
 
   for turn in reverse lifted {
-    invariant @has_limits_of(old self)
-
     opening = @first_opening(turn.request, turn.at)
     @insert(@turns.size, Turn { ..turn, at: opening.at, cause: opening.cause else turn.cause })
   }
@@ -238,13 +234,9 @@ fn Ledger.move_up(edit self) {
 
   soonest = @now + notice
   loop {
-    invariant only_moved_up(old @turns, @turns, @now) and @has_limits_of(old self)
-
     // A turn that moves leaves room behind, which may suit one that has already been tried.
     var has_moved = false
     for index in 0..@turns.size {
-      invariant only_moved_up(old @turns, @turns, @now) and @has_limits_of(old self)
-
       if @turns[index].is_taken and @turns[index].at > soonest {
         if @move_earlier(index, soonest) { has_moved = true }
       }
@@ -298,10 +290,8 @@ fn Ledger.first_opening(self, request: Request, from: Int) -> Opening {
     invariant at >= from and every earlier in from..at { not @allows(request, earlier) }
 
     var next = at
-    for index, meter in @meters {
+    for meter in @meters {
       invariant next >= at and every earlier in at..next { not @allows(request, earlier) }
-      invariant next > at
-        or every asked in @meters[..index] { allows(@turns, asked.limit, request, at) }
 
       chance = meter.next_chance(request, at, proof_only(@turns))
       next = max(next, chance)

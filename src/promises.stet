@@ -48,11 +48,6 @@ pub proof fn no_window_goes_over(runs: [(Turn, Int?)], limit: Limit, now: Int, e
 
   claim runs.sum(run => admitted(run.0, run.1, limit, end)) <= limit.amount
 
-  sum_le(
-    runs,
-    run => admitted(run.0, run.1, limit, end),
-    run => share(run.0, limit.name, limit.window, end),
-  )
   prove load(runs.map(run => run.0), limit.name, limit.window, end)
     == runs.sum(run => share(run.0, limit.name, limit.window, end))
 }

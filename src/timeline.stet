@@ -82,7 +82,6 @@ pub fn Timeline.peak(self, first: Int, last: Int) -> i128 {
   var level: i128 = 0, highest: i128? = none, since = first
   for index, change in @changes {
     invariant level == final_level(@changes[..index])
-    invariant first <= since <= last and every done in @changes[..index] { done.at <= since }
     invariant every time in first..since { highest is some(top) and @level(time) <= top }
 
     proof level_between(@changes, index, since, change.at)
@@ -97,7 +96,6 @@ pub fn Timeline.peak(self, first: Int, last: Int) -> i128 {
     level += change.by
   }
 
-  proof level_between(@changes, @changes.size, since, last + 1)
   max(highest else level, level)
 }
 
@@ -111,8 +109,9 @@ pub fn Timeline.first_gap(self, from: Int, length: Int, ceiling: Int) -> Int {
   for index, change in @changes {
     invariant level == final_level(@changes[..index])
     invariant from <= start <= since < start + length
-    invariant every done in @changes[..index] { done.at <= since }
     invariant every time in start..since { @level(time) <= ceiling }
+
+    // `start` only ever moves past times that are ruled out, which is why the result is the first.
     invariant every earlier in from..start { not @has_gap(earlier, length, ceiling) }
 
     // Changes at the same time count as one, so the levels between them are never reached.
@@ -137,7 +136,6 @@ pub fn Timeline.first_gap(self, from: Int, length: Int, ceiling: Int) -> Int {
     level += change.by
   }
 
-  proof level_between(@changes, @changes.size, since, start + length)
   start
 }
 

@@ -295,7 +295,9 @@ fn Ledger.first_opening(self, request: Request, from: Int) -> Opening {
 
       chance = meter.next_chance(request, at, proof_only(@turns))
       next = max(next, chance)
-      if chance - at > longest_delay { (cause, longest_delay) = (meter.cause_at(at), chance - at) }
+      if chance - at > longest_delay {
+        (cause, longest_delay) = (meter.cause_of(chance), chance - at)
+      }
     }
 
     if next == at { return Opening { at, cause } }

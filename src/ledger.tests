@@ -159,7 +159,7 @@ test "a pause moves the later turns, and keeps their order" {
   var ledger = queue(3)
   ledger.pause(["long"], 1500)
   expect ledger.times() == [0, 1500, 2510]
-  expect ledger.turns.map(turn => turn.cause) == [none, :pause("long"), :pause("long")]
+  expect ledger.turns.map(turn => turn.cause) == [none, :pause("long"), :limit("long")]
 }
 
 test "a pause holds new requests under its own limits only" {
@@ -208,4 +208,10 @@ test "the room that a paused turn leaves goes to a script under other limits" {
   _ = ledger.book(long(25), is_taken: true)
   ledger.pause(["short"], 5000)
   expect ledger.times() == [0, 5000, 1010]
+}
+
+test "a pause isn't blamed for a wait that would be as long without it" {
+  var ledger = queue(1)
+  ledger.pause([], 900)
+  expect ledger.quote(both(1)) == Opening { at: 1010, cause: :limit("long") }
 }

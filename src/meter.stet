@@ -88,11 +88,11 @@ pub fn Meter.next_chance(self, request: Request, from: Int, turns: ProofOnly<Lis
   claim every earlier in from..result { not allows(turns, @limit, request, earlier) }
 
   if not request.is_under(@limit) { return from }
-  if from < @limit.paused_until { return @limit.paused_until }
-  @usage.first_gap(from, request.span_under(@limit), @limit.amount - request.cost)
+  gap = @usage.first_gap(from, request.span_under(@limit), @limit.amount - request.cost)
+  max(gap, @limit.paused_until)
 }
 
-// What to blame, if this limit doesn't allow a request at that time.
-pub fn Meter.cause_at(self, time: Int) -> Cause {
-  if time < @limit.paused_until { :pause(@limit.name) } else { :limit(@limit.name) }
+// What to blame, if this limit holds a request until then.
+pub fn Meter.cause_of(self, chance: Int) -> Cause {
+  if chance == @limit.paused_until { :pause(@limit.name) } else { :limit(@limit.name) }
 }

@@ -24,7 +24,8 @@ pub fn wait_for_turn(folder: Path, take booked: Sighting) {
 
     now = seen.stamp.advanced_to_now().time
     match seen.ticket.verdict(seen.stamp.time, now) {
-      :go => return if tasks.is_canceled() { fail Ending.interrupted }
+      :go if tasks.is_canceled() => fail Ending.interrupted
+      :go => return
       :wait(until) => sleep((until - now).clamp(0, poll_interval))
       :missed => seen = rebook(folder, seen.ticket.turn, now)
     }

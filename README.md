@@ -1,3 +1,93 @@
 # pace
 
-Paces unrelated scripts against several shared rate limits at once. SPEC.md describes it.
+Paces unrelated scripts on one Linux machine against several shared rate limits at once. Each script
+says what its work costs and which limits apply, and `pace` books the earliest turn that satisfies
+them all. There's no daemon: the bookings are in a locked file.
+
+Build it with `stet build -o pace`, and put it on the PATH.
+
+## Using it
+
+```sh
+export PACE_DIR=./supplier     # the same for every script (the default is ~/.local/state/pace)
+pace limit second 10 1s
+pace limit minute 25 1m
+pace limit day 5000 1d
+
+# Wait for a turn, and then work.
+pace take second minute day --cost 10 >/dev/null && echo "calling the supplier"
+
+# Give a turn back if it turns out not to be needed.
+turn=$(pace take second minute day --cost 10) && pace return "$turn"
+
+# Keep a place in line while preparing.
+turn=$(pace book second minute day --cost 10 --grace 2s)
+pace wait "$turn" && echo "calling the supplier"
+
+# The supplier said "Retry-After: 30". Name some limits to pause only those.
+pace pause 30s
+
+pace book second minute day --cost 8
+pace status
+```
+
+```
+LIMIT   ALLOWS       USED  BOOKED  LEFT  PAUSED FOR
+second  10 per 1s      10       8     0  29.99s
+minute  25 per 1m      20       8     0  29.99s
+day     5000 per 1d    20       8     0  29.99s
+
+TURN  COST  LIMITS             STATE   STARTS IN  HELD BY
+   4     8  second,minute,day  booked  58.98s     minute
+
+A cost of 1 would wait 29.99s, held by the pause of second.
+```
+
+USED is what counts against the limit now, BOOKED is what's still to come, and LEFT is the largest
+cost that could start now. `pace status LIMIT... --cost N` asks about one request without booking it.
+
+**Start work only when `take` or `wait` exits with 0.** Otherwise the code is 1 if a file can't be
+used, 2 for a wrong command line or an unknown limit, 3 for a cost that can never fit or a limit
+that's too small for its bookings, and 4 for a turn that isn't booked, was returned or is already
+taken. Ctrl-C or SIGTERM returns the turn, so `timeout 30 pace take …` gives up cleanly.
+
+**A turn has a grace period,** 100 ms unless `--grace` says otherwise, and counts for that long plus
+the window. So a script that wakes a little late neither breaks a limit nor delays anyone, and a busy
+limit of 10 per second admits 10 every 1.1 s. One that misses its grace period is booked again behind
+the others, so give a request more if it mustn't lose its place on a busy machine.
+
+**For several users,** give the folder a shared group and mode 2775, and run the first `pace limit`
+under `umask 002`. Everyone who can write there is trusted.
+
+## What's proved, and what's tested
+
+Proved, about the ledger in memory:
+- The turns in it never put any window, from the present on, over its limit, whenever in their grace
+  periods the scripts start. Every booking, return, pause and change of limit keeps that true.
+- Opening the ledger forgets no turn that still counts.
+- A new booking gets the earliest time that all its limits and pauses allow, and moves no other turn.
+- A request is refused exactly if it names an unknown limit or is larger than one, and then it books
+  nothing.
+- A return removes only that turn, and makes nobody's turn later.
+- Reporting a pause pauses each of its limits for at least that long, and moves no turn that has begun.
+- A wait succeeds only after finding, from the turn, pauses and time that it last read, that the
+  turn has come, its grace period hasn't ended, and none of its limits is paused.
+
+Checked on every run: the file's checksums, and that the turns in it fit their limits.
+
+Only tested:
+- Where a pause or a return moves the other turns to, against a slow model, and that later commands
+  keep a pause in force.
+- The file, the locks, the clock, and that a waiting script hears of changes. These run on a simulated
+  machine with concurrent commands, kills, power cuts and a failing disk, and for real in test/.
+- The status view, the command line and signals.
+
+Nothing covers the time from `pace` exiting to the call reaching the supplier, apart from what's left
+of the grace period.
+
+## Size
+
+Each booking rewrites the file, which holds every turn that still counts. Measured on 4 cores, that
+takes about 7 ms with 10,000 turns, and 45 ms with 100,000. With 100,000 turns and 200 scripts
+waiting, a return takes about 60 ms, and every script keeps its place. With 1,000 waiting, returns
+made some miss their turns, and a 10 s queue took 14 s, still within the limits.

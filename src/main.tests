@@ -147,6 +147,9 @@ test "a script is still served after its turn has been forgotten" with scenarios
     sleeper = start_waiting("take second -c 10")
     sleeper.signal(:stop)
     sleep(5s)
+
+    // A change of edition makes the script look for its turn, and find that it's gone.
+    if each(false, true) { _ = run_command("limit minute 30 1m") }
     start = Clock.monotonic()
     _ = run_command("take second -c 10")
     sleeper.signal(:cont)
@@ -337,5 +340,13 @@ test "a script that sleeps through a move to an earlier turn is booked again" wi
     _ = run_command("book second")
     sleeper.signal(:cont)
     expect sleeper.wait_for_exit(1s) == 0
+  })
+}
+
+test "without PACE_DIR, the ledger is under the home folder" with scenarios {
+  scenarios.run(main, autostart: false, files: [(boot_id, "a")], () => {
+    expect run_command("HOME=/home/ann limit second 10 1s") == CommandResult {}
+    expect read_file_bytes("/home/ann/.local/state/pace/ledger") is not none
+    expect run_command("HOME= status").exit_code == 2
   })
 }

@@ -218,6 +218,35 @@ test "a pause holds a turn that has come but hasn't been used" with scenarios {
   })
 }
 
+test "a pause doesn't send a large request that was on time to the back" with scenarios {
+  with_limits(() => {
+    _ = run_command("limit minute 10 1m")
+    _ = run_command("book minute --cost 10 --grace 20s")
+    for _ in 0..30 { _ = run_command("book minute") }
+    start = Clock.monotonic()
+    _ = run_command("pause 30s")
+    expect_admitted(start_waiting("wait 1"), start, 30s)
+  })
+}
+
+test "a due turn that a pause has moved is taken and returned like any other" with scenarios {
+  with_limits(() => {
+    expect run_command("limit minute 10 1m") == CommandResult {}
+    expect run_command("book minute --cost 10 --grace 2s") == CommandResult { stdout: "1\n" }
+    expect run_command("book minute") == CommandResult { stdout: "2\n" }
+    paused = Clock.monotonic()
+    expect run_command("pause 3s") == CommandResult {}
+    large = start_waiting("wait 1")
+    expect_admitted(large, paused, 3s)
+    expect run_command("wait 1") == failure(4, "turn 1 has already been taken")
+    returned = Clock.monotonic()
+    expect run_command("return 1") == CommandResult {}
+    small = start_waiting("wait 2")
+    expect_admitted(small, returned, 250ms)
+    expect (large.stdout(), small.stdout()) == ("", "")
+  })
+}
+
 test "a script that's stopped by a signal returns its turn" with scenarios {
   with_limits(() => {
     start = Clock.monotonic()

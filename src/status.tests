@@ -61,4 +61,21 @@ test "only the limits that were asked for are shown" {
     """
 }
 
+test "a due turn that a pause has moved is booked, and is still first" {
+  var ledger = empty_ledger()
+  ledger.set_limit("minute", 10, 60_000)
+  _ = ledger.book(Request { ..request(10, ["minute"]), grace: 20_000 })
+  for _ in 0..30 { _ = ledger.book(request(1, ["minute"])) }
+  ledger = Ledger.open(ledger.close(), 500) else panic("the turns fit")
+  ledger.pause([], 30_000)
+
+  lines = show(ledger, request(1, [])).lines().map(line => line.words().list().join(" "))
+  expect lines[1] == "minute 10 per 1m 0 40 0 30s"
+  expect lines[4] == "1 10 minute booked 30s the pause of minute"
+  for index in 0..30 {
+    start = ["1m50s", "2m50.1s", "3m50.2s"][index / 10]
+    expect lines[5 + index] == "{index + 2} 1 minute booked {start} minute"
+  }
+}
+
 expect show(empty_ledger(), request(1, [])) == "There are no limits yet.\n"

@@ -1,6 +1,6 @@
 // The rules for booking turns. Nothing here reads a clock or a file.
 import ./meter { Meter }
-import ./promises { allows, are_within, has_room, load, share }
+import ./promises { allows, are_within, has_room, keep_their_places, load, share }
 import ./turns { Amount, Cause, Limit, Name, Request, Span, Turn, day }
 
 // A waiting script finds out that its turn has moved by looking, so it needs this much notice.
@@ -194,8 +194,19 @@ pub fn Ledger.pause(edit self, names: [Name], length: Span) {
     }
   }
 
-  // A turn that has begun may be in use, so it has to stay where it is.
-  claim every turn in old @turns { turn.at > @now or @turns.has(turn) }
+  claim if fails { identical(self, old self) }
+
+  // A turn that has been handed to its script may be in use, so it has to stay where it is.
+  claim every turn in old @turns {
+    if turn.is_taken and turn.at <= @now { @turns.has(turn) }
+  }
+
+  // No turn that's on time loses its place in line. A waiting script's may then move up.
+  claim if succeeds {
+    any placed: [Turn] {
+      keep_their_places(old @turns, placed, @limits(), @now) and only_moved_up(placed, @turns, @now)
+    }
+  }
 
   if @unknown_name(names) is some(name) { fail Refusal.unknown_limit(name) }
   for edit meter in @meters {
@@ -213,7 +224,7 @@ pub fn Ledger.pause(edit self, names: [Name], length: Span) {
 // a turn that had to move might be pushed behind one that was booked after it.
 fn Ledger.move_back(edit self) {
   claim @has_limits_of(old self)
-  claim every turn in old @turns { turn.at > @now or @turns.has(turn) }
+  claim keep_their_places(old @turns, @turns, @limits(), @now)
 
   var lifted = List<Turn>()
   for index in reverse 0..@turns.size {

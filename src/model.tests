@@ -46,6 +46,12 @@ fn Entry.may_start_in(self, quota: Quota, end: Int) -> Bool {
   @scope.quotas().has(quota) and @at <= end and @at + @grace > end - quota.window
 }
 
+// A pause of any of a due turn's limits moves it with the turns still to come.
+fn Entry.is_moved_by_pause(self, paused: Scope, now: Int) -> Bool {
+  is_due = @at <= now < @at + @grace and not @is_taken
+  @at > now or (is_due and paused.quotas().any(quota => @scope.quotas().has(quota)))
+}
+
 // Whether every window that the entry might start in would stay within its limit.
 fn Model.allows(self, entry: Entry) -> Bool {
   for quota in entry.scope.quotas() {
@@ -133,9 +139,12 @@ fn pause(edit model: Model, edit ledger: Ledger, scope: Scope, length: Int) {
   }
 
   now = model.now
-  to_come = model.entries.filter(entry => entry.at > now)
-  model.entries.retain(entry => entry.at <= now)
-  for entry in to_come { model.place(model.entries.size, entry, entry.at) }
+  in_booking_order = copy model.entries
+  model.entries.retain(entry => not entry.is_moved_by_pause(scope, now))
+  for index, entry in in_booking_order {
+    if entry.is_moved_by_pause(scope, now) { model.place(index, entry, entry.at) }
+  }
+
   model.move_up()
 }
 

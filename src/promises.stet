@@ -57,3 +57,95 @@ pub spec fn admitted(turn: Turn, started: Int?, limit: Limit, end: Int) -> Int {
   is_counted = turn.request.limits.has(limit.name) and end - limit.window < time <= end
   if is_counted { turn.request.cost } else { 0 }
 }
+
+// Whether a pause has to leave the turn alone: its time has come, and it may be in use, has been
+// missed, or is under no limit that's paused.
+pub spec fn stays(turn: Turn, limits: [Limit], now: Int) -> Bool {
+  turn.at <= now
+    and (turn.is_taken
+      or turn.at + turn.request.grace <= now
+      or every limit in limits { not is_paused(limit, turn.request, now) })
+}
+
+pub spec fn staying(turns: [Turn], limits: [Limit], now: Int) -> [Turn] {
+  turns.filter(turn => stays(turn, limits, now))
+}
+
+// Whether these are the same turns in the same order, and each has had to wait only for the pauses,
+// the turns that were booked before it, and those that stay.
+pub spec fn keep_their_places(before: [Turn], after: [Turn], limits: [Limit], now: Int) -> Bool {
+  after.size == before.size and every i in 0..before.size {
+    keeps_place(
+      before[i],
+      after[i],
+      after[..i] + staying(before[i + 1..], limits, now),
+      limits,
+      now,
+    )
+  }
+}
+
+// Whether the turn stayed if it had to, and otherwise has the first time that the pauses and the
+// turns `ahead` allow, but none earlier than it had.
+pub spec fn keeps_place(
+  before: Turn,
+  after: Turn,
+  ahead: [Turn],
+  limits: [Limit],
+  now: Int,
+) -> Bool {
+  if stays(before, limits, now) { return after == before }
+
+  from = max(before.at, now)
+  after == Turn { ..before, at: after.at, cause: after.cause }
+    and after.at >= from
+    and all_allow(ahead, limits, before.request, after.at)
+    and every earlier in from..after.at { not all_allow(ahead, limits, before.request, earlier) }
+}
+
+pub spec fn all_allow(turns: [Turn], limits: [Limit], request: Request, at: Int) -> Bool {
+  every limit in limits { allows(turns, limit, request, at) }
+}
+
+// Whether the turn's script can still come for it: it's yet to begin, or it's due.
+pub spec fn is_on_time(turn: Turn, now: Int) -> Bool {
+  now < turn.at or (not turn.is_taken and now < turn.at + turn.request.grace)
+}
+
+// The harm that `keep_their_places` is there to prevent. Whatever has been booked since, the first
+// turn that's on time has to wait only until none of its limits is paused.
+pub proof fn first_in_line_waits_only_for_the_pause(
+  before: [Turn],
+  after: [Turn],
+  limits: [Limit],
+  now: Int,
+  first: Int,
+  resumed: Int,
+) {
+  require every limit in limits { are_within(before, limit, now) }
+  require keep_their_places(before, after, limits, now)
+  require 0 <= first < before.size and is_on_time(before[first], now)
+  require every turn in before[..first] { not is_on_time(turn, now) }
+  require Int.min_value() <= now <= resumed <= Int.max_value() and resumed >= before[first].at
+  require every limit in limits { not is_paused(limit, before[first].request, resumed) }
+  claim after[first].at <= resumed
+
+  turn = before[first]
+  from = max(turn.at, now)
+  ahead = before[..first] + staying(before[first + 1..], limits, now)
+  prove after[..first] == before[..first]
+  prove every other in ahead { other.at <= now }
+  prove every limit in limits { has_room(ahead, limit, turn.request, resumed) } by {
+    prove load(before, limit.name, limit.window, from) <= limit.amount
+    prove before == before[..first] + [turn] + before[first + 1..]
+    prove load(staying(before[first + 1..], limits, now), limit.name, limit.window, from)
+      <= load(before[first + 1..], limit.name, limit.window, from)
+    prove load(ahead, limit.name, limit.window, from) + share(turn, limit.name, limit.window, from)
+      <= load(before, limit.name, limit.window, from)
+    prove every end: Int {
+      if end >= from {
+        load(ahead, limit.name, limit.window, end) <= load(ahead, limit.name, limit.window, from)
+      }
+    }
+  }
+}

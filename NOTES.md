@@ -1,20 +1,16 @@
 # Notes
 
 ## Open questions about the spec
-- **What if a script isn't there when its turn comes?** It can't both go late and leave the later
-  bookings alone. So a turn has a grace period, 100 ms unless the script asks for another, and the
-  room for it is kept. A script that misses it is booked again, behind the others. The price is that
-  a busy limit of 10 a second lets through 10 in each 1.1 s.
-- **Is a window fixed or sliding?** "Any window" is read as sliding, so a daily limit doesn't start
-  again at midnight. That also satisfies a supplier whose windows are fixed.
-- **Does a returned turn move later bookings, or only a pause?** Both do. A return moves them
-  earlier, and a pause moves them later.
-- **Who goes first after a pause?** Whoever booked first, whatever their sizes.
+- **Should a due turn with no paused limit make way for one that booked before it?** It stays where
+  it is, as the owner asked, and keeps its room. So if a pause moves two earlier turns together under
+  a limit that they share with it, the second may have to wait for that room, even if it's larger.
 
 ## Rules that must always hold
 1. The costs admitted in any window never add up to more than its limit, however many scripts run at
    once, however late one wakes, and whatever happens to the date.
 2. A new request never pushes back one that's already booked, so small ones can't starve a large one.
+   The turns that a pause moves go in booking order, whatever their sizes, around those that stay.
+   README.md warns of the instant in which a waiting script can lose its place.
 3. A request gets the earliest turn that all of its limits allow.
 4. A request that's larger than one of its limits is refused at once, and books nothing.
 5. Nobody is let through during a pause that the supplier demanded.
@@ -22,6 +18,7 @@
 7. A crash, a full disk or a damaged file never makes the tool forget what has been spent.
 
 ## Other rules
+- Windows slide, so a daily limit doesn't start again at midnight.
 - A return, a pause or a change of limit moves waiting scripts up into free room, in booking order,
   but to no sooner than 250 ms from then, since they look for changes every 100 ms.
 - A turn from `book` isn't moved earlier until `wait` is called for it, since its script would miss it.
@@ -29,9 +26,7 @@
   it for at least a day after it's missed, and books it again under the same id.
 - A waiting script that misses its turn gets twice the grace next time, so a slow disk can't keep it
   out for good.
-- A pause doesn't move a turn whose time has already come. If it hasn't been used, its script waits
-  for the pause, and is booked again if that outlasts its grace. A script that was let through just
-  before the pause isn't called back.
+- A script that was let through just before a pause isn't called back.
 - A shorter pause doesn't shorten a longer one, and there's no way to end one early.
 - Any turn can be returned, by anyone, at any time: the script's word that it was unused is trusted.
   Returning it again, or after it's forgotten, succeeds and does nothing.

@@ -56,6 +56,17 @@ the window. So a script that wakes a little late neither breaks a limit nor dela
 limit of 10 per second admits 10 every 1.1 s. One that misses its grace period is booked again behind
 the others, so give a request more if it mustn't lose its place on a busy machine.
 
+**A pause keeps the line in booking order.** It moves the turns that are still to come, and each *due*
+turn that has a paused limit: one whose time has come, whose grace hasn't ended, and that no script
+has taken. That turn keeps its id and gets its whole grace from its new time, however short the pause
+is. A due turn with no paused limit stays where it is, and so does one that's been missed or handed to
+its script.
+
+A script that's waiting in `take` or `wait` can still lose its place, if a pause comes in the instant
+between its turn coming and the script noticing. The ledger can't tell that turn from one in use, so
+it stays. The script waits out the pause, and if that outlasts its grace, it's booked again behind
+the others.
+
 **For several users,** give the folder a shared group and mode 2775, and run the first `pace limit`
 under `umask 002`. Everyone who can write there is trusted.
 
@@ -69,15 +80,19 @@ Proved, about the ledger in memory:
 - A request is refused exactly if it names an unknown limit or is larger than one, and then it books
   nothing.
 - A return removes only that turn, and makes nobody's turn later.
-- Reporting a pause pauses each of its limits for at least that long, and moves no turn that has begun.
+- Reporting a pause pauses each of its limits for at least that long. Of the turns whose time has
+  come, it moves just the due ones that have a paused limit.
+- A pause keeps every turn, with its id, its grace and its place in the booking order. A turn that it
+  moves waits only for the pauses, the turns that were booked before it, and those that stay. So the
+  first turn that's on time waits for nothing but its own time and the end of its pauses.
 - A wait succeeds only after finding, from the turn, pauses and time that it last read, that the
   turn has come, its grace period hasn't ended, and none of its limits is paused.
 
 Checked on every run: the file's checksums, and that the turns in it fit their limits.
 
 Only tested:
-- Where a pause or a return moves the other turns to, against a slow model, and that later commands
-  keep a pause in force.
+- How far waiting scripts move up after a return or a pause, against a slow model, and that later
+  commands keep a pause in force and the turns in booking order.
 - The file, the locks, the clock, and that a waiting script hears of changes. These run on a simulated
   machine with concurrent commands, kills, power cuts and a failing disk, and for real in test/.
 - The status view, the command line and signals.

@@ -1,6 +1,8 @@
 // The rules for booking turns. Nothing here reads a clock or a file.
 import ./meter { Meter }
-import ./promises { allows, are_within, has_room, keep_their_places, load, share }
+import ./promises {
+  allows, are_within, has_room, keep_their_places, keeps_place, load, share, staying, stays,
+}
 import ./turns { Amount, Cause, Limit, Name, Request, Span, Turn, day }
 
 // A waiting script finds out that its turn has moved by looking, so it needs this much notice.
@@ -184,7 +186,7 @@ pub fn Ledger.give_back(edit self, id: Int) {
 }
 
 // Pauses the limits with these names, or all of them if there are no names, and moves the turns
-// that are still to come out of the way.
+// that are due or still to come out of the way.
 pub fn Ledger.pause(edit self, names: [Name], length: Span) {
   claim if succeeds {
     every meter in @meters {
@@ -219,22 +221,57 @@ pub fn Ledger.pause(edit self, names: [Name], length: Span) {
   @move_up()
 }
 
-// Takes all the turns that are still to come off the books, and puts them back in the order they
-// were booked, each no earlier than it was. That includes those under limits that aren't paused, or
-// a turn that had to move might be pushed behind one that was booked after it.
+// Takes the turns that a pause may move off the books, and puts them back in the order they were
+// booked, each no earlier than it was. Each returns to its own index, since a turn that stays this
+// time may be moved by the next pause, and mustn't have got ahead of them.
 fn Ledger.move_back(edit self) {
   claim @has_limits_of(old self)
   claim keep_their_places(old @turns, @turns, @limits(), @now)
 
-  var lifted = List<Turn>()
-  for index in reverse 0..@turns.size {
-    if @turns[index].at > @now { lifted.push(@remove(index)) }
+  spec before = @turns
+  spec limits = @limits()
+  size = @turns.size
+  var lifted = Map<Int, Turn>()
+  for index in reverse 0..size {
+    invariant @has_limits_of(old self)
+    invariant @turns == before[..index] + staying(before[index..], limits, @now)
+    invariant every i in 0..size {
+      lifted.get(i)
+        == if i < index or stays(before[i], limits, @now) { none } else { some(before[i]) }
+    }
+
+    if @may_move_back(@turns[index]) { lifted[index] = @remove(index) }
   }
 
-  for turn in reverse lifted {
-    opening = @first_opening(turn.request, turn.at)
-    @insert(@turns.size, Turn { ..turn, at: opening.at, cause: opening.cause else turn.cause })
+  for index in 0..size {
+    invariant @has_limits_of(old self)
+    invariant index <= @turns.size and @turns[index..] == staying(before[index..], limits, @now)
+    invariant every i in 0..index {
+      keeps_place(
+        before[i],
+        @turns[i],
+        @turns[..i] + staying(before[i + 1..], limits, @now),
+        limits,
+        @now,
+      )
+    }
+
+    turn = lifted.get(index) else continue
+    opening = @first_opening(turn.request, max(turn.at, @now))
+    @insert(index, Turn { ..turn, at: opening.at, cause: opening.cause else turn.cause })
   }
+}
+
+// A turn that's still to come may move even if none of its limits is paused, or one that had to
+// move might be pushed behind it, though it was booked later.
+fn Ledger.may_move_back(self, turn: Turn) -> Bool {
+  claim result == not stays(turn, @limits(), @now)
+
+  turn.at > @now or (turn.is_due(@now) and @is_paused(turn.request))
+}
+
+fn Ledger.is_paused(self, request: Request) -> Bool {
+  @meters.any(meter => request.is_under(meter.limit) and @now < meter.limit.paused_until)
 }
 
 // Moves waiting scripts into any room that has come free, and offers it to them in the order they

@@ -186,10 +186,10 @@ test "a small request that slipped in ahead doesn't push a large one back after 
   var ledger = sample()
   _ = ledger.book(long(25))
   expect ledger.book(both(10)).at == 1010
-  _ = ledger.book(short(10))
+  _ = ledger.book(short(10), is_taken: true)
   expect ledger.book(short(1)).at == 110
   ledger.pause(["short"], 1000)
-  expect ledger.times() == [0, 0, 1010, 1120]
+  expect ledger.times() == [0, 1010, 0, 1120]
 }
 
 test "a turn that a pause moves stays ahead of later ones under other limits" {
@@ -214,4 +214,53 @@ test "a pause isn't blamed for a wait that would be as long without it" {
   var ledger = queue(1)
   ledger.pause([], 900)
   expect ledger.quote(both(1)) == Opening { at: 1010, cause: :limit("long") }
+}
+
+// The times of a turn at 0 and the one behind it, after a pause of the short limit.
+fn times_after_pause(is_taken: Bool, now: Int, length: Span) -> List<Int> {
+  var ledger = sample()
+  _ = ledger.book(both(10), is_taken)
+  _ = ledger.book(both(1))
+  ledger = ledger.at(now)
+  ledger.pause(["short"], length)
+  ledger.times()
+}
+
+test times_after_pause {
+  false, 0, 50  => [50, 160]
+  false, 9, 50  => [59, 169]
+  false, 2, 1   => [3, 113]  // The pause is shorter than the grace that's left.
+  false, 10, 50 => [0, 110]  // The turn has been missed.
+  true, 2, 50   => [0, 110]
+}
+
+test "a due turn that a pause has moved has its id and its whole grace" {
+  var ledger = queue(2, is_taken: false).at(9)
+  ledger.pause([], 91)
+  var punctual = ledger.at(109), late = ledger.at(110)
+  expect punctual.take_turn(1)
+    == Turn { id: 1, request: long(25), at: 100, cause: :pause("long"), is_taken: true }
+  expect late.take_turn(1).at == 2120
+}
+
+test "a due turn that one pause leaves alone is still in booking order at the next" {
+  var ledger = sample()
+  _ = ledger.book(both(10))
+  ledger.pause(["long"], 200)
+  expect ledger.book(short(1)).at == 0
+  ledger.pause(["long"], 300)
+  expect ledger.times() == [300, 0]
+  ledger.pause(["short"], 300)
+  expect ledger.times() == [300, 410]
+}
+
+// This is the open question in NOTES.md.
+test "a due turn with no paused limit keeps its room, even from turns that booked before it" {
+  var ledger = sample()
+  _ = ledger.book(short(2), is_taken: true)
+  _ = ledger.book(both(4))
+  expect ledger.book(short(5)).at == 110
+  _ = ledger.book(Request { ..short(2), grace: 500 })
+  ledger.pause(["long"], 50)
+  expect ledger.times() == [0, 50, 160, 0]
 }

@@ -247,6 +247,34 @@ test "a due turn that a pause has moved is taken and returned like any other" wi
   })
 }
 
+test "a pause holds a waiting script whose turn has come, but which hasn't noticed" with scenarios {
+  with_limits(() => {
+    _ = run_command("take second -c 10")
+    (grace, after) = each(("1s", 6.1s), ("10s", 5s))
+    sleeper = start_waiting("take second -c 10 --grace {grace}")
+    _ = run_command("book second")
+    sleeper.signal(:stop)
+    sleep(1.1s)
+    start = Clock.monotonic()
+    _ = run_command("pause 5s")
+    sleeper.signal(:cont)
+
+    // If the pause outlasts its grace, it goes behind the small request, as README.md warns.
+    expect_admitted(sleeper, start, after)
+  })
+}
+
+test "a due turn keeps its place while pauses and small requests race" with scenarios {
+  with_limits(() => {
+    _ = run_command("book minute -c 25 --grace 10m")
+    commands = ["book minute", "pause 1h", "book minute", "pause 2h minute"]
+    results = simulate(only: [], () => tasks.map(commands, line => run_command(line)))
+    expect results.all(done => done.exit_code == 0)
+    expect start_command("wait 1").wait_for_exit(2h) == 0
+    expect run_command("status minute").stdout.contains("25 per 1m    25       2     0  -")
+  })
+}
+
 test "a script that's stopped by a signal returns its turn" with scenarios {
   with_limits(() => {
     start = Clock.monotonic()

@@ -12,6 +12,7 @@ fn busy_ledger() -> Ledger {
   ledger.set_limit("second", 10, 1000)
   ledger.set_limit("minute", 25, 60_000)
   ledger.set_limit("other", 3, 3_600_000)
+  ledger.set_limit("spare", 2, 1000)
   for _ in 0..3 {
     _ = ledger.book(request(10, ["second", "minute"]), is_taken: true)
   }
@@ -19,8 +20,10 @@ fn busy_ledger() -> Ledger {
   _ = ledger.book(request(1, ["other"]))
   _ = ledger.book(Request { ..request(1, ["other"]), grace: 1000 })
   _ = ledger.book(request(2, ["other"]))
-  ledger.pause(["other"], 30_500)
-  Ledger.open(ledger.close(), 500) else panic("the turns fit")
+  _ = ledger.book(Request { ..request(1, ["spare"]), grace: 1000 })
+  ledger = Ledger.open(ledger.close(), 500) else panic("the turns fit")
+  ledger.pause(["other"], 30_000)
+  ledger
 }
 
 test "the whole view" {
@@ -28,16 +31,18 @@ test "the whole view" {
     LIMIT   ALLOWS     USED  BOOKED  LEFT  PAUSED FOR
     second  10 per 1s    10      20     0  -
     minute  25 per 1m    10      20     5  -
-    other   3 per 1h      2       2     0  30s
+    other   3 per 1h      1       3     0  30s
+    spare   2 per 1s      1       0     1  -
 
     TURN  COST  LIMITS         STATE    STARTS IN  HELD BY
        4     1  other          missed   -          -
-       5     1  other          due      -          -
+       7     1  spare          due      -          -
        2    10  second,minute  waiting  0.6s       second
+       5     1  other          booked   30s        the pause of other
        3    10  second,minute  waiting  59.6s      minute
        6     2  other          booked   59m59.6s   other
 
-    A cost of 1 would wait 1h0.5s, held by other.
+    A cost of 1 would wait 1h31s, held by other.
 
     """
 }

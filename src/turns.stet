@@ -35,6 +35,9 @@ pub fn Request.span_under(self, limit: Limit) -> Int { @grace + limit.window }
 // The first time at which it's too late to start.
 pub fn Turn.deadline(self) -> Int { @at + @request.grace }
 
+// Whether its time has come, and its script can still take it.
+pub fn Turn.is_due(self, now: Int) -> Bool { not @is_taken and @at <= now < @deadline() }
+
 pub fn Turn.counts_until(self, limit: Limit) -> Int { @at + @request.span_under(limit) }
 
 pub fn Turn.still_counts(self, limit: Limit, now: Int) -> Bool {
@@ -42,7 +45,7 @@ pub fn Turn.still_counts(self, limit: Limit, now: Int) -> Bool {
 }
 
 // A turn, and when the last pause of any of its limits ends. That's only after the turn's own time
-// if the pause was reported too late to move it.
+// if the pause was reported too late to move it, when the turn had both come and been taken.
 pub data Ticket { turn: Turn, paused_until: Int }
 
 pub fn Ticket.of(take turn: Turn, limits: [Limit]) -> Ticket {

@@ -80,8 +80,8 @@ Proved, about the ledger in memory:
 - A request is refused exactly if it names an unknown limit or is larger than one, and then it books
   nothing.
 - A return removes only that turn, and makes nobody's turn later.
-- Reporting a pause pauses each of its limits for at least that long. Of the turns whose time has
-  come, it moves just the due ones that have a paused limit.
+- Reporting a pause pauses each of its limits for at least that long, and no other. Of the turns whose
+  time has come, it moves just the due ones that have a paused limit.
 - A pause keeps every turn, with its id, its grace and its place in the booking order. A turn that it
   moves waits only for the pauses, the turns that were booked before it, and those that stay. So the
   first turn that's on time waits for nothing but its own time and the end of its pauses.

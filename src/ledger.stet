@@ -196,6 +196,18 @@ pub fn Ledger.pause(edit self, names: [Name], length: Span) {
     }
   }
 
+  // It pauses no other limit, and none for longer, and changes nothing else about them.
+  claim if succeeds {
+    @limits() == (old self).limits().map(limit => {
+      is_named = names.is_empty() or names.has(limit.name)
+      if is_named {
+        Limit { ..limit, paused_until: max(limit.paused_until, @now + length) }
+      } else {
+        limit
+      }
+    })
+  }
+
   claim if fails { identical(self, old self) }
 
   // A turn that has been handed to its script may be in use, so it has to stay where it is.

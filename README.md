@@ -106,3 +106,6 @@ Each booking rewrites the file, which holds every turn that still counts. Measur
 takes about 7 ms with 10,000 turns, and 45 ms with 100,000. With 100,000 turns and 200 scripts
 waiting, a return takes about 60 ms, and every script keeps its place. With 1,000 waiting, returns
 made some miss their turns, and a 10 s queue took 14 s, still within the limits.
+
+A pause takes time that grows with the square of the number of turns that it moves, and holds up the
+other scripts meanwhile: about 15 ms for 1,000 due turns, 0.7 s for 10,000, and 70 s for 100,000.

@@ -1,12 +1,12 @@
 // Runs each command of the built program on a ledger that has a day's worth of 100,000 turns, and
-// 1,000 more that are waiting.
+// 1,000 more that are waiting. Then pauses one that has 10,000 turns that are all due.
 import error
 import exec
 import io
 import /src/ledger { Books, Ledger }
 import /src/ledger_clock { Stamp }
 import /src/ledger_file { Saved }
-import /src/turns { Limit, Request, Turn, day }
+import /src/turns { Amount, Limit, Request, Turn, day }
 
 const spent = 100_000
 
@@ -26,6 +26,14 @@ fn busy_ledger() -> Saved {
   var ledger = Ledger.open(books, now) else panic("the turns fit")
   for _ in 0..1000 { _ = ledger.book(request, is_taken: true) }
   Saved { stamp: Stamp { time: now, reading: ledger_clock.read() }, books: ledger.close() }
+}
+
+fn ledger_of_due_turns(count: Amount) -> Saved {
+  limits: List<Limit> = [Limit { name: "day", amount: count, window: day }]
+  request = Request { cost: 1, limits: ["day"], grace: day }
+  due = List.filled_by(count, i => Turn { id: i + 1, request, at: i, cause: none, is_taken: false })
+  books = Books { limits, turns: due, next_id: count + 1 }
+  Saved { stamp: Stamp { time: count, reading: ledger_clock.read() }, books }
 }
 
 fn pace(line: Str, expected: Str) {
@@ -50,4 +58,8 @@ fn main() {
   pace("wait 101003", "")
   pace("limit day 200000 1d", "")
   pace("status day", "held by the pause of day")
+
+  io.save("team/ledger", ledger_file.encode(ledger_of_due_turns(10_000)))
+  pace("pause 1h", "")
+  pace("status", "10000 per 1d     0   10000     0")
 }

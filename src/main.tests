@@ -270,7 +270,10 @@ test "a due turn keeps its place while pauses and small requests race" with scen
     commands = ["book minute", "pause 1h", "book minute", "pause 2h minute"]
     results = simulate(only: [], () => tasks.map(commands, line => run_command(line)))
     expect results.all(done => done.exit_code == 0)
-    expect start_command("wait 1").wait_for_exit(2h) == 0
+
+    // The wait polls, so it's cheaper to start it near the end of the pause.
+    sleep(119m)
+    expect start_command("wait 1").wait_for_exit(1m) == 0
     expect run_command("status minute").stdout.contains("25 per 1m    25       2     0  -")
   })
 }

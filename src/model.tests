@@ -1,7 +1,13 @@
 // Compares the ledger with a slow model, which never forgets a turn and finds each one's time by
 // trying every tick.
+import io
+import system { FakeDisk }
 import ./ledger { Books, Ledger }
+import ./ledger_clock { Reading, Stamp }
+import ./ledger_file { Saved }
 import ./turns { Name, Request }
+
+with Fs, Disk, FileInfo, FileControl = FakeDisk.new()
 
 const tick = 50
 const move_notice = 250
@@ -148,8 +154,19 @@ fn pause(edit model: Model, edit ledger: Ledger, scope: Scope, length: Int) {
   model.move_up()
 }
 
-test "the ledger agrees with a slow model" (steps: Steps) {
-  var model = Model {}, ledger = Ledger.open(Books {}, 0) else panic("there are no turns yet")
+// What the next command would find, if this ledger were saved.
+fn saved_and_loaded(take ledger: Ledger) -> Books {
+  stamp = Stamp { time: ledger.now, reading: Reading { boot: "a", uptime: 0, date: 0 } }
+  Fs.files["ledger"] = ledger_file.encode(Saved { stamp, books: ledger.close() })
+  ledger_file.read_all(io.open("ledger")).books
+}
+
+fn opened(take books: Books, now: Int) -> Ledger {
+  Ledger.open(books, now) else panic("the turns no longer fit")
+}
+
+fn compare(steps: [Step], uses_file: Bool) {
+  var model = Model {}, ledger = opened(Books {}, 0)
   for quota in Quota.all { ledger.set_limit("{quota.name}", quota.amount, quota.window) }
   for step in steps {
     match step {
@@ -162,13 +179,38 @@ test "the ledger agrees with a slow model" (steps: Steps) {
       :pause(scope, ticks) => pause(edit model, edit ledger, scope, ticks * tick)
       :pass(ticks) => {
         model.now += ticks * tick
-        ledger = Ledger.open(ledger.close(), model.now) else panic("the turns no longer fit")
+        ledger = opened(ledger.close(), model.now)
       }
     }
+
+    if uses_file { ledger = opened(saved_and_loaded(ledger), model.now) }
 
     open_turns = ledger.turns.filter(turn => turn.deadline() > model.now)
     open_entries = model.entries.filter(entry => entry.at + entry.grace > model.now)
     expect open_turns.map(turn => (turn.id, turn.at, turn.is_taken))
       == open_entries.map(entry => (entry.id, entry.at, entry.is_taken))
   }
+}
+
+test "the ledger agrees with a slow model" (steps: Steps) { compare(steps, uses_file: false) }
+
+// The file puts the turns that are past their deadlines ahead of the rest, and the model doesn't.
+test "the ledger agrees with the model when it's saved after each step" (steps: Steps) {
+  compare(steps, uses_file: true)
+}
+
+test "a missed turn that the file has put first doesn't go first when it's booked again" {
+  compare(
+    steps: [
+      :book_and_take(:only(:slow), 5),
+      :book_and_take(:both, 4),
+      :book(:only(:fast), 4, false),
+      :pass(1),
+      :pause(:both, 12),
+      :take_turn(3),
+      :pause(:only(:fast), 12),
+      :give_back(1),
+    ],
+    uses_file: true,
+  )
 }

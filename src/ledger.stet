@@ -163,6 +163,7 @@ pub fn Ledger.take_turn(edit self, id: Int) -> Turn {
 
 // Replaces a turn that its script missed, and that may have been forgotten since, with a new one.
 pub fn Ledger.rebook(edit self, id: Int, request: Request) -> Turn {
+  if @refusal(request) is some(reason) { fail reason }
   if @find_turn(id) is some(index) { _ = @remove(index) }
   _ = @append(id, request, is_taken: true)
   @move_up()

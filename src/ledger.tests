@@ -111,6 +111,16 @@ test "a turn that nobody has taken can be asked for during a day" {
   expect too_late.take_turn(1) fails :unknown_turn(1)
 }
 
+test "a missed turn that its limit has become too small for is refused, and is kept" {
+  var ledger = sample()
+  _ = ledger.book(both(2))
+  ledger = ledger.at(150)
+  ledger.set_limit("short", 1, 100)
+  before = copy ledger
+  expect ledger.take_turn(1) fails :too_large(2, _)
+  expect ledger == before
+}
+
 fn Ledger.times(self) -> List<Int> { @turns.map(turn => turn.at) }
 
 // A ledger with this many turns that each fill the long limit, at 0, 1,010, 2,020 and so on.

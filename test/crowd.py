@@ -2,13 +2,15 @@
 """Runs real copies of the built program at once, on the real clock and the real locks.
 
 A busy machine can only make a script seem later than it was, so nothing here has an upper bound on
-time. The exact times are checked on the simulated machine, in src/main.tests.
+time, and a script counts against a window only if it was certainly let through in it. The exact
+times are checked on the simulated machine, in src/main.tests.
 """
 import os
 import signal
 import subprocess
 import time
 from concurrent.futures import ThreadPoolExecutor
+from typing import NamedTuple
 
 PROGRAM = os.environ["PROGRAM"]
 os.environ["PACE_DIR"] = os.path.abspath("team")
@@ -28,24 +30,75 @@ def start_waiting(line, limit):
     return process
 
 
+def now():
+    return time.clock_gettime(time.CLOCK_BOOTTIME)
+
+
+class Run(NamedTuple):
+    """A script that was let through at some time between `earliest` and `latest`."""
+    earliest: float
+    latest: float
+    cost: int
+
+
+def run_crowd(costs):
+    """Starts a script for each cost at once, and watches to see how long each is kept waiting."""
+    def take(cost):
+        started = now()
+        turn = pace(f"take short long --cost {cost}").strip()
+        return turn, Run(started, now(), cost)
+
+    last_seen_waiting = {}
+    with ThreadPoolExecutor(len(costs)) as pool:
+        scripts = [pool.submit(take, cost) for cost in costs]
+        while not all(script.done() for script in scripts):
+            asked = now()
+            for line in pace("status short long").splitlines():
+                if "waiting" in line:
+                    last_seen_waiting[line.split()[0]] = asked
+            time.sleep(0.005)
+
+    runs = dict(script.result() for script in scripts)
+    assert len(runs) == len(costs), "two scripts had the same turn"
+    return [
+        run._replace(earliest=max(run.earliest, last_seen_waiting.get(turn, 0)))
+        for turn, run in runs.items()
+    ]
+
+
+def find_excess(runs, amount, window):
+    """Finds scripts that were certainly let through too close together, in any stretch of time."""
+    for first in runs:
+        since = [run for run in runs if run.earliest >= first.earliest]
+        since.sort(key=lambda run: run.latest)
+        total = 0
+        for count, run in enumerate(since, 1):
+            total += run.cost
+            if total > amount * ((run.latest - first.earliest) // window + 1):
+                return since[:count]
+    return None
+
+
+def the_check_sees_a_burst_after_a_quiet_spell():
+    early = Run(0, 0.01, 10)
+    assert find_excess([early, Run(4.9, 4.91, 10), Run(5.1, 5.11, 1)], 10, 1)
+    assert not find_excess([early, Run(4.9, 4.91, 10), Run(5.9, 5.91, 1)], 10, 1)
+
+
 def a_crowd_is_paced():
     pace("limit short 20 200ms")
     pace("limit long 60 1s")
-    start = time.monotonic()
+    costs = [1, 1, 2, 1, 20, 1, 3, 1, 1, 1]
+    runs = run_crowd(costs * 6)
 
-    def take(cost):
-        turn = pace(f"take short long --cost {cost}")
-        return time.monotonic() - start, cost, turn
+    # A quiet spell mustn't earn the next crowd any more room.
+    time.sleep(2.5)
+    runs += run_crowd(costs * 3)
 
-    costs = [1, 1, 2, 1, 20, 1, 3, 1, 1, 1] * 6
-    with ThreadPoolExecutor(len(costs)) as pool:
-        admitted = sorted(pool.map(take, costs))
-
-    assert len({turn for _, _, turn in admitted}) == len(costs)
-    total = 0
-    for elapsed, cost, _ in admitted:
-        total += cost
-        assert total <= 20 * (elapsed // 0.2 + 1) and total <= 60 * (elapsed // 1 + 1), admitted
+    assert all(run.earliest <= run.latest for run in runs), "a script left before its turn"
+    for amount, window in [(20, 0.2), (60, 1)]:
+        excess = find_excess(runs, amount, window)
+        assert not excess, (amount, window, excess)
 
 
 def a_waiting_script_hears_of_a_return():
@@ -70,6 +123,7 @@ def a_pause_holds_a_script():
     assert time.monotonic() - start >= 0.999  # The ledger's clock counts whole milliseconds.
 
 
+the_check_sees_a_burst_after_a_quiet_spell()
 a_crowd_is_paced()
 a_waiting_script_hears_of_a_return()
 a_signal_returns_the_turn()

@@ -1,7 +1,8 @@
 // The rules for booking turns. Nothing here reads a clock or a file.
 import ./meter { Meter }
 import ./promises {
-  allows, are_within, has_room, keep_their_places, keeps_place, load, share, staying, stays,
+  all_allow, allows, are_within, has_room, is_on_time, keep_their_places, keeps_place, load, share,
+  staying, stays, without_id,
 }
 import ./turns { Amount, Cause, Limit, Name, Request, Span, Turn, day }
 
@@ -51,6 +52,24 @@ pub spec fn Ledger.has_limits_of(self, other: Ledger) -> Bool {
   @now == other.now
     and @meters.size == other.meters.size
     and every i in 0..@meters.size { @meters[i].limit == other.meters[i].limit }
+}
+
+// Whether the turn with this id has gone to the back of the line, with a time that's no later than
+// the first that the others allowed, and has made none of them later.
+pub spec fn Ledger.has_rebooked(
+  self,
+  before: Ledger,
+  id: Int,
+  request: Request,
+  turn: Turn,
+) -> Bool {
+  others = without_id(before.turns, id)
+  @turns.size == others.size + 1
+    and only_moved_up(others, @turns[..others.size], @now)
+    and @turns[others.size] == turn
+    and turn == Turn { id, request, at: turn.at, cause: turn.cause, is_taken: true }
+    and turn.at >= @now
+    and every earlier in @now..turn.at { not all_allow(others, before.limits(), request, earlier) }
 }
 
 // Whether these are the same turns, and each is either untouched, or is a waiting script's that
@@ -115,6 +134,19 @@ pub fn Ledger.limits(self) -> List<Limit> { @meters.map(meter => meter.limit) }
 
 // Adds a limit or changes one. It can't be made too small for what has already been promised.
 pub fn Ledger.set_limit(edit self, name: Name, amount: Amount, window: Span) {
+  // Only that limit's numbers change, so it's still paused if it was.
+  claim if succeeds {
+    before = (old self).limits()
+    @limits() == match before.find_where(limit => limit.name == name) {
+      some(index) => before.with_item_at(index, Limit { ..before[index], amount, window })
+      none => before + [Limit { name, amount, window }]
+    }
+  }
+
+  // Nobody's turn gets later, even if the limit is lowered.
+  claim only_moved_up(old @turns, @turns, @now)
+  claim if fails { identical(self, old self) }
+
   found = @find_meter(name)
   paused_until = if found is some(index) { @meters[index].limit.paused_until } else { 0 }
   limit = Limit { name, amount, window, paused_until }
@@ -152,6 +184,25 @@ pub fn Ledger.book(edit self, request: Request, is_taken: Bool = false) -> Turn 
 
 // Takes a turn that was booked earlier. If it has been missed, it's booked again.
 pub fn Ledger.take_turn(edit self, id: Int) -> Turn {
+  // A turn that's on time keeps its place, and either way nobody else's turn gets later.
+  claim match (old @turns).find_last_where(turn => turn.id == id) {
+    some(index) if not (old @turns)[index].is_taken => {
+      turn = (old @turns)[index]
+      if is_on_time(turn, @now) {
+        taken = (old @turns).with_item_at(index, Turn { ..turn, is_taken: true })
+        succeeds and only_moved_up(taken, @turns, @now) and result == @turns[index]
+      } else if (old self).could_ever_fit(turn.request) {
+        succeeds and @has_rebooked(old self, id, turn.request, result)
+      } else {
+        fails
+      }
+    }
+    else => fails
+  }
+
+  claim if fails { identical(self, old self) }
+  claim @has_limits_of(old self)
+
   index = @find_turn(id) else fail Refusal.unknown_turn(id)
   if @turns[index].is_taken { fail Refusal.already_taken(id) }
   if @now >= @turns[index].deadline() { return @rebook(id, @turns[index].request) }
@@ -163,6 +214,11 @@ pub fn Ledger.take_turn(edit self, id: Int) -> Turn {
 
 // Replaces a turn that its script missed, and that may have been forgotten since, with a new one.
 pub fn Ledger.rebook(edit self, id: Int, request: Request) -> Turn {
+  claim succeeds == (old self).could_ever_fit(request)
+  claim if succeeds { @has_rebooked(old self, id, request, result) }
+  claim if fails { identical(self, old self) }
+  claim @has_limits_of(old self)
+
   if @refusal(request) is some(reason) { fail reason }
   if @find_turn(id) is some(index) { _ = @remove(index) }
   _ = @append(id, request, is_taken: true)
@@ -328,6 +384,7 @@ fn Ledger.move_earlier(edit self, index: Int, soonest: Int) -> Bool {
 fn Ledger.append(edit self, id: Int, request: Request, is_taken: Bool) -> Turn {
   claim succeeds == (old self).could_ever_fit(request)
   claim if fails { identical(self, old self) }
+  claim if succeeds { result.id == id and result.is_taken == is_taken }
   claim if succeeds {
     result.request == request and (old self).is_earliest(request, @now, result.at)
   }

@@ -107,6 +107,11 @@ pub spec fn all_allow(turns: [Turn], limits: [Limit], request: Request, at: Int)
   every limit in limits { allows(turns, limit, request, at) }
 }
 
+pub spec fn without_id(turns: [Turn], id: Int) -> [Turn] {
+  index = turns.find_last_where(turn => turn.id == id) else return turns
+  turns.without(index)
+}
+
 // Whether the turn's script can still come for it: it's yet to begin, or it's due.
 pub spec fn is_on_time(turn: Turn, now: Int) -> Bool {
   now < turn.at or (not turn.is_taken and now < turn.at + turn.request.grace)

@@ -1,8 +1,8 @@
 // The rules for booking turns. Nothing here reads a clock or a file.
 import ./meter { Meter }
 import ./promises {
-  all_allow, allows, are_within, has_room, is_on_time, keep_their_places, keeps_place, load, share,
-  staying, stays, without_id,
+  all_allow, allows, are_within, has_room, is_on_time, is_paused, keep_their_pauses,
+  keep_their_places, keeps_place, load, share, staying, stays, wait_out_pauses, without_id,
 }
 import ./turns { Amount, Cause, Limit, Name, Request, Span, Turn, day }
 
@@ -22,6 +22,16 @@ pub type Ledger {
   // The costs admitted in any window never add up to more than its limit.
   claim every meter in @meters { are_within(@turns, meter.limit, @now) }
   claim every meter in @meters { meter.tracks(@turns, @now) }
+
+  // No command ends a pause early, or leaves a turn that could start during one.
+  claim every pub method {
+    @now == old @now and keep_their_pauses((old self).limits(), @limits())
+  }
+  claim every pub method {
+    if @now >= 0 and wait_out_pauses(old @turns, (old self).limits(), @now) {
+      wait_out_pauses(@turns, @limits(), @now)
+    }
+  }
 
 // Whether every limit would allow the request a turn at this time.
 pub spec fn Ledger.allows(self, request: Request, at: Int) -> Bool {
@@ -245,6 +255,10 @@ pub fn Ledger.give_back(edit self, id: Int) {
 // Pauses the limits with these names, or all of them if there are no names, and moves the turns
 // that are due or still to come out of the way.
 pub fn Ledger.pause(edit self, names: [Name], length: Span) {
+  claim succeeds == every name in names {
+    any meter in old @meters { meter.limit.name == name }
+  }
+
   claim if succeeds {
     every meter in @meters {
       if names.is_empty() or names.has(meter.limit.name) {
@@ -348,6 +362,9 @@ fn Ledger.is_paused(self, request: Request) -> Bool {
 fn Ledger.move_up(edit self) {
   claim only_moved_up(old @turns, @turns, @now) and @has_limits_of(old self)
   claim @next_id == old @next_id
+  claim if wait_out_pauses(old @turns, (old self).limits(), @now) {
+    wait_out_pauses(@turns, @limits(), @now)
+  }
 
   soonest = @now + notice
   loop {
@@ -373,6 +390,12 @@ fn Ledger.move_earlier(edit self, index: Int, soonest: Int) -> Bool {
     at: @turns[index].at,
     cause: @turns[index].cause,
   })
+
+  claim if @turns[index].at < (old @turns)[index].at {
+    every limit in @limits() {
+      not is_paused(limit, @turns[index].request, @turns[index].at)
+    }
+  }
 
   turn = @remove(index)
   opening = @first_opening(turn.request, soonest)

@@ -154,3 +154,19 @@ pub proof fn first_in_line_waits_only_for_the_pause(
     }
   }
 }
+
+// Whether every limit is still there, and is paused for at least as long as it was.
+pub spec fn keep_their_pauses(before: [Limit], after: [Limit]) -> Bool {
+  after.size >= before.size and every i in 0..before.size {
+    after[i].name == before[i].name and after[i].paused_until >= before[i].paused_until
+  }
+}
+
+// Whether no turn that's on time could start while one of its limits is paused.
+pub spec fn wait_out_pauses(turns: [Turn], limits: [Limit], now: Int) -> Bool {
+  every turn in turns {
+    if is_on_time(turn, now) {
+      every limit in limits { not is_paused(limit, turn.request, max(turn.at, now)) }
+    }
+  }
+}

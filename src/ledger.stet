@@ -1,8 +1,9 @@
 // The rules for booking turns. Nothing here reads a clock or a file.
 import ./meter { Meter }
 import ./promises {
-  all_allow, allows, are_within, has_room, is_on_time, is_paused, keep_their_pauses,
-  keep_their_places, keeps_place, load, share, staying, stays, wait_out_pauses, without_id,
+  all_allow, allows, are_within, has_room, is_on_time, is_paused, keep_their_order,
+  keep_their_pauses, keep_their_places, keeps_place, load, share, staying, stays, wait_out_pauses,
+  without_id,
 }
 import ./turns { Amount, Cause, Limit, Name, Request, Span, Turn, day }
 
@@ -31,6 +32,12 @@ pub type Ledger {
     if @now >= 0 and wait_out_pauses(old @turns, (old self).limits(), @now) {
       wait_out_pauses(@turns, @limits(), @now)
     }
+  }
+
+  // Every command keeps the turns in booking order, and only a pause makes any of them later.
+  claim every pub method { keep_their_order(old @turns, @turns, may_be_later: true) }
+  claim every pub method except [pause] {
+    keep_their_order(old @turns, @turns, may_be_later: false)
   }
 
 // Whether every limit would allow the request a turn at this time.

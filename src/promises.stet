@@ -170,3 +170,25 @@ pub spec fn wait_out_pauses(turns: [Turn], limits: [Limit], now: Int) -> Bool {
     }
   }
 }
+
+// Whether the turns are in the same order, except that a new one has joined at the back, or one has
+// left, or one has gone to the back.
+pub spec fn keep_their_order(before: [Turn], after: [Turn], may_be_later: Bool) -> Bool {
+  is_same_line(before, after, may_be_later)
+    or (after.size > 0 and is_same_line(before, after[..after.size - 1], may_be_later))
+    or any i in 0..before.size {
+      is_same_line(before.without(i), after, may_be_later)
+        or (after.size > 0
+          and after[after.size - 1].id == before[i].id
+          and is_same_line(before.without(i), after[..after.size - 1], may_be_later))
+    }
+}
+
+pub spec fn is_same_line(before: [Turn], after: [Turn], may_be_later: Bool) -> Bool {
+  after.size == before.size and every i in 0..before.size {
+    after[i].id == before[i].id
+      and after[i].request == before[i].request
+      and (after[i].is_taken or not before[i].is_taken)
+      and (may_be_later or after[i].at <= before[i].at)
+  }
+}

@@ -1,7 +1,7 @@
 // The rules for booking turns. Nothing here reads a clock or a file.
 import ./meter { Meter }
 import ./promises {
-  all_allow, allows, are_within, has_room, is_on_time, is_paused, keep_their_order,
+  all_allow, allows, are_within, has_room, have_own_ids, is_on_time, is_paused, keep_their_order,
   keep_their_pauses, keep_their_places, keeps_place, load, share, staying, stays, wait_out_pauses,
   without_id,
 }
@@ -38,6 +38,13 @@ pub type Ledger {
   claim every pub method { keep_their_order(old @turns, @turns, may_be_later: true) }
   claim every pub method except [pause] {
     keep_their_order(old @turns, @turns, may_be_later: false)
+  }
+
+  // No id is given out twice, or a script could take or return another's turn. `rebook` is passed
+  // its id, so it has a claim of its own.
+  claim every pub method { @next_id >= old @next_id }
+  claim every pub method except [rebook] {
+    if have_own_ids(old @turns, old @next_id) { have_own_ids(@turns, @next_id) }
   }
 
 // Whether every limit would allow the request a turn at this time.
@@ -194,6 +201,8 @@ pub fn Ledger.book(edit self, request: Request, is_taken: Bool = false) -> Turn 
 
   claim if succeeds { @turns == old @turns + [result] and @has_limits_of(old self) }
 
+  claim if succeeds { result.id == old @next_id and result.is_taken == is_taken }
+
   turn = @append(@next_id, request, is_taken)
   @next_id += 1
   turn
@@ -233,6 +242,7 @@ pub fn Ledger.take_turn(edit self, id: Int) -> Turn {
 pub fn Ledger.rebook(edit self, id: Int, request: Request) -> Turn {
   claim succeeds == (old self).could_ever_fit(request)
   claim if succeeds { @has_rebooked(old self, id, request, result) }
+  claim if id < @next_id and have_own_ids(old @turns, @next_id) { have_own_ids(@turns, @next_id) }
   claim if fails { identical(self, old self) }
   claim @has_limits_of(old self)
 
@@ -315,7 +325,7 @@ pub fn Ledger.pause(edit self, names: [Name], length: Span) {
 // booked, each no earlier than it was. Each returns to its own index, since a turn that stays this
 // time may be moved by the next pause, and mustn't have got ahead of them.
 fn Ledger.move_back(edit self) {
-  claim @has_limits_of(old self)
+  claim @has_limits_of(old self) and @next_id == old @next_id
   claim keep_their_places(old @turns, @turns, @limits(), @now)
 
   spec before = @turns
@@ -415,6 +425,7 @@ fn Ledger.append(edit self, id: Int, request: Request, is_taken: Bool) -> Turn {
   claim succeeds == (old self).could_ever_fit(request)
   claim if fails { identical(self, old self) }
   claim if succeeds { result.id == id and result.is_taken == is_taken }
+  claim @next_id == old @next_id
   claim if succeeds {
     result.request == request and (old self).is_earliest(request, @now, result.at)
   }

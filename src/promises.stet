@@ -192,3 +192,10 @@ pub spec fn is_same_line(before: [Turn], after: [Turn], may_be_later: Bool) -> B
       and (may_be_later or after[i].at <= before[i].at)
   }
 }
+
+// Whether no two turns have the same id, and none has one that's yet to be given out.
+pub spec fn have_own_ids(turns: [Turn], next_id: Int) -> Bool {
+  every j in 0..turns.size {
+    turns[j].id < next_id and every i in 0..j { turns[i].id != turns[j].id }
+  }
+}

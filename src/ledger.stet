@@ -137,6 +137,11 @@ pub fn Ledger.open(take books: Books, now: Int) -> Ledger? {
     }
   }
 
+  // Books whose turns fit are never taken for damaged.
+  claim if every limit in (old books).limits { are_within((old books).turns, limit, now) } {
+    result is not none
+  }
+
   Books { limits, turns: all_turns, next_id } = take books
   var turns = all_turns, meters = List<Meter>()
   turns.retain(turn => is_remembered(turn, limits, now))
@@ -166,6 +171,9 @@ pub fn Ledger.set_limit(edit self, name: Name, amount: Amount, window: Span) {
       none => before + [Limit { name, amount, window }]
     }
   }
+
+  // It's refused only if the turns wouldn't fit.
+  claim succeeds == are_within(old @turns, Limit { name, amount, window }, @now)
 
   // Nobody's turn gets later, even if the limit is lowered.
   claim only_moved_up(old @turns, @turns, @now)

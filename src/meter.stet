@@ -21,6 +21,8 @@ pub fn Meter.of(take limit: Limit, turns: [Turn], now: Int) -> Meter? {
     meter.limit == old limit and meter.tracks(turns, now) and are_within(turns, meter.limit, now)
   }
 
+  claim if result is none { not are_within(turns, old limit, now) }
+
   // The turns that have begun are added up, so that a search doesn't have to pass each one's start.
   var changes = List<Change>(), begun = 0
   for index, turn in turns {

@@ -78,11 +78,16 @@ fn insert(edit changes: List<Change>, edit last_rise: Int, change: Change) {
 pub fn Timeline.peak(self, first: Int, last: Int) -> i128 {
   require first <= last
   claim every time in first..=last { @level(time) <= result }
+  claim any time in first..=last { @level(time) == result }
 
   var level: i128 = 0, highest: i128? = none, since = first
   for index, change in @changes {
     invariant level == final_level(@changes[..index])
     invariant every time in first..since { highest is some(top) and @level(time) <= top }
+    invariant first <= since <= last
+    invariant if highest is some(top) {
+      any time in first..since { @level(time) == top }
+    }
 
     proof level_between(@changes, index, since, change.at)
     if change.at > last { return max(highest else level, level) }

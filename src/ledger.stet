@@ -1,9 +1,9 @@
 // The rules for booking turns. Nothing here reads a clock or a file.
 import ./meter { Meter }
 import ./promises {
-  all_allow, allows, are_within, has_room, have_own_ids, is_on_time, is_paused, keep_their_order,
-  keep_their_pauses, keep_their_places, keeps_place, load, share, staying, stays, wait_out_pauses,
-  without_id,
+  all_allow, allows, are_within, cause_is_ignored, has_room, have_own_ids, is_as_early_as_allowed,
+  is_on_time, is_paused, keep_their_order, keep_their_pauses, keep_their_places, keeps_place,
+  leave_no_room, load, share, staying, stays, wait_out_pauses, without_id,
 }
 import ./turns { Amount, Cause, Limit, Name, Request, Span, Turn, day }
 
@@ -38,6 +38,11 @@ pub type Ledger {
   claim every pub method { keep_their_order(old @turns, @turns, may_be_later: true) }
   claim every pub method except [pause] {
     keep_their_order(old @turns, @turns, may_be_later: false)
+  }
+
+  // A command that may have freed some room leaves none that a waiting script could use.
+  claim every pub method except [book] {
+    identical(self, old self) or leave_no_room(@turns, @turns.size, @limits(), @now + notice)
   }
 
   // No id is given out twice, or a script could take or return another's turn. `rebook` is passed
@@ -391,13 +396,21 @@ fn Ledger.move_up(edit self) {
     wait_out_pauses(@turns, @limits(), @now)
   }
 
+  claim leave_no_room(@turns, @turns.size, @limits(), @now + notice)
+
   soonest = @now + notice
   loop {
     // A turn that moves leaves room behind, which may suit one that has already been tried.
     var has_moved = false
     for index in 0..@turns.size {
+      invariant has_moved or leave_no_room(@turns, index, @limits(), soonest)
+
       if @turns[index].is_taken and @turns[index].at > soonest {
+        spec before = @turns
         if @move_earlier(index, soonest) { has_moved = true }
+        prove if not has_moved { leave_no_room(@turns, index, @limits(), soonest) } by {
+          cause_is_ignored(before, @turns, index, @limits(), soonest)
+        }
       }
     }
 
@@ -421,6 +434,9 @@ fn Ledger.move_earlier(edit self, index: Int, soonest: Int) -> Bool {
       not is_paused(limit, @turns[index].request, @turns[index].at)
     }
   }
+
+  claim result == (@turns[index].at < (old @turns)[index].at)
+  claim is_as_early_as_allowed(@turns, index, @limits(), soonest)
 
   turn = @remove(index)
   opening = @first_opening(turn.request, soonest)

@@ -199,3 +199,44 @@ pub spec fn have_own_ids(turns: [Turn], next_id: Int) -> Bool {
     turns[j].id < next_id and every i in 0..j { turns[i].id != turns[j].id }
   }
 }
+
+// Whether none of the first `count` turns is a waiting script's that the other turns and the pauses
+// would allow an earlier time, from `soonest` on.
+pub spec fn leave_no_room(turns: [Turn], count: Int, limits: [Limit], soonest: Int) -> Bool {
+  every i in 0..min(count, turns.size) { is_as_early_as_allowed(turns, i, limits, soonest) }
+}
+
+pub spec fn is_as_early_as_allowed(
+  turns: [Turn],
+  index: Int,
+  limits: [Limit],
+  soonest: Int,
+) -> Bool {
+  turn = turns.get(index) else return true
+  not turn.is_taken or every earlier in soonest..turn.at {
+    not all_allow(turns.without(index), limits, turn.request, earlier)
+  }
+}
+
+// A turn takes up the same room whatever it says was holding it.
+pub proof fn cause_is_ignored(
+  before: [Turn],
+  after: [Turn],
+  index: Int,
+  limits: [Limit],
+  soonest: Int,
+) {
+  require 0 <= index < before.size and after.size == before.size
+  require after == before.with_item_at(index, Turn { ..before[index], cause: after[index].cause })
+  require leave_no_room(before, index, limits, soonest)
+  claim leave_no_room(after, index, limits, soonest)
+
+  prove every i in 0..index {
+    every limit in limits {
+      every end: Int {
+        load(after.without(i), limit.name, limit.window, end)
+          == load(before.without(i), limit.name, limit.window, end)
+      }
+    }
+  }
+}

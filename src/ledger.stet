@@ -2,8 +2,8 @@
 import ./meter { Meter }
 import ./promises {
   all_allow, allows, are_within, cause_is_ignored, has_room, have_own_ids, is_as_early_as_allowed,
-  is_on_time, is_paused, keep_their_order, keep_their_pauses, keep_their_places, keeps_place,
-  leave_no_room, load, share, staying, stays, wait_out_pauses, without_id,
+  is_needed, is_on_time, is_paused, keep_their_order, keep_their_pauses, keep_their_places,
+  keeps_place, leave_no_room, load, share, staying, stays, wait_out_pauses, without_id,
 }
 import ./turns { Amount, Cause, Limit, Name, Request, Span, Turn, day }
 
@@ -142,6 +142,12 @@ pub fn Ledger.open(take books: Books, now: Int) -> Ledger? {
     }
   }
 
+  // The turns that are kept stay in booking order.
+  claim if result is some(ledger) {
+    ledger.turns == (old books).turns.filter(turn => is_needed(turn, (old books).limits, now))
+      and ledger.next_id == (old books).next_id
+  }
+
   // Books whose turns fit are never taken for damaged.
   claim if every limit in (old books).limits { are_within((old books).turns, limit, now) } {
     result is not none
@@ -156,11 +162,16 @@ pub fn Ledger.open(take books: Books, now: Int) -> Ledger? {
 
 // A turn that nobody has taken is kept for a day, so that a late script can still ask for it.
 fn is_remembered(turn: Turn, limits: [Limit], now: Int) -> Bool {
+  claim result == is_needed(turn, limits, now)
+
   limits.any(limit => turn.still_counts(limit, now))
     or (not turn.is_taken and now < turn.deadline() + day)
 }
 
 pub fn Ledger.close(take self) -> Books {
+  claim result.limits == (old self).limits() and result.turns == (old self).turns
+  claim result.next_id == (old self).next_id
+
   Books { limits: @limits(), turns: @turns, next_id: @next_id }
 }
 

@@ -5,6 +5,7 @@ import crc
 import io
 import ./ledger { Books }
 import ./ledger_clock { Stamp }
+import ./promises { as_filed }
 import ./turns { Turn }
 
 pub data Saved { stamp: Stamp, books: Books }
@@ -19,16 +20,25 @@ pub data Damaged {}
 const header_size = 12
 
 pub fn encode(take saved: Saved) -> List<u8> {
+  history = split_off_history(edit saved)
+  var contents = List<u8>()
+  add_section(edit contents, bytes.encode(saved))
+  add_section(edit contents, bytes.encode(history))
+  contents
+}
+
+fn split_off_history(edit saved: Saved) -> History {
+  claim result.turns + saved.books.turns == as_filed((old saved).books.turns, saved.stamp.time)
+  claim saved
+    == Saved { ..old saved, books: Books { ..(old saved).books, turns: saved.books.turns } }
+
   var history = History { turns: [] }, open = List<Turn>()
   for turn in take replace(edit saved.books.turns, []) {
     if turn.deadline() > saved.stamp.time { open.push(turn) } else { history.turns.push(turn) }
   }
 
   saved.books.turns = open
-  var contents = List<u8>()
-  add_section(edit contents, bytes.encode(saved))
-  add_section(edit contents, bytes.encode(history))
-  contents
+  history
 }
 
 fn add_section(edit contents: List<u8>, body: [u8]) {
@@ -44,6 +54,15 @@ pub fn read_front(file: io.File) -> Saved {
 }
 
 pub fn read_all(file: io.File) -> Saved {
+  claim if succeeds {
+    any read_section<Saved>(_, _) returned front {
+      any read_section<History>(_, _) returned past {
+        result.books.turns == past.turns + front.books.turns
+          and result == Saved { ..front, books: Books { ..front.books, turns: result.books.turns } }
+      }
+    }
+  }
+
   var at = 0
   var saved = read_section<Saved>(file, edit at), history = read_section<History>(file, edit at)
   history.turns.append(replace(edit saved.books.turns, []))

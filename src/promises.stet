@@ -1,6 +1,6 @@
 // What the rules mean, in terms of a plain list of turns. The claims elsewhere are written in these
 // terms, which call none of the program's own code.
-import ./turns { Limit, Name, Request, Turn }
+import ./turns { Limit, Name, Request, Turn, day }
 
 // The most that the turns could admit under the named limit in the window that ends at `end`,
 // whenever in their grace periods their scripts start.
@@ -239,4 +239,43 @@ pub proof fn cause_is_ignored(
       }
     }
   }
+}
+
+// Whether the turn still counts against a limit, or its script may yet ask for it.
+pub spec fn is_needed(turn: Turn, limits: [Limit], now: Int) -> Bool {
+  deadline = turn.at + turn.request.grace
+  (any limit in limits {
+    turn.request.limits.has(limit.name) and now < deadline + limit.window
+  }) or (not turn.is_taken and now < deadline + day)
+}
+
+pub spec fn is_over(turn: Turn, now: Int) -> Bool { turn.at + turn.request.grace <= now }
+
+// The order in which turns that are saved at `now` are read back.
+pub spec fn as_filed(turns: [Turn], now: Int) -> [Turn] {
+  turns.filter(turn => is_over(turn, now)) + turns.filter(turn => not is_over(turn, now))
+}
+
+// That order does no harm. Every window has the load that it had, no turn is lost or doubled, and
+// whenever the file is read, the turns that a script could still use are in booking order.
+pub proof fn filing_is_harmless(
+  turns: [Turn],
+  saved_at: Int,
+  read_at: Int,
+  limit: Limit,
+  end: Int,
+) {
+  require Int.min_value() <= saved_at <= read_at <= Int.max_value()
+
+  spec filed = as_filed(turns, saved_at)
+  claim load(filed, limit.name, limit.window, end) == load(turns, limit.name, limit.window, end)
+  claim is_permutation(filed, turns)
+  claim filed.filter(turn => not is_over(turn, read_at))
+    == turns.filter(turn => not is_over(turn, read_at))
+
+  history = turns.filter(turn => is_over(turn, saved_at))
+  front = turns.filter(turn => not is_over(turn, saved_at))
+  prove history.filter(turn => not is_over(turn, read_at)) == []
+  prove front.filter(turn => not is_over(turn, read_at))
+    == turns.filter(turn => not is_over(turn, read_at))
 }

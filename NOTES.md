@@ -30,6 +30,9 @@
 - A shorter pause doesn't shorten a longer one, and there's no way to end one early.
 - Any turn can be returned, by anyone, at any time: the script's word that it was unused is trusted.
   Returning it again, or after it's forgotten, succeeds and does nothing.
+- A waiting script whose turn is gone exits with 4, unless the ledger may have forgotten that turn.
+  That's so if the script was asleep, and a command ran after its deadline, or after it had slept for
+  longer than any of its windows as they now are. Then it's booked again, even if it was returned.
 - A script that's killed by SIGKILL or a reboot keeps its turn, which shows as waiting and counts as
   spent, until someone returns it.
 - A limit can be changed only to numbers that its remembered turns fit. A longer window doesn't bring

@@ -2,7 +2,7 @@
 import ./meter { Meter }
 import ./promises {
   all_allow, allows, are_within, cause_is_ignored, has_room, have_own_ids, is_as_early_as_allowed,
-  is_needed, is_on_time, is_paused, keep_their_order, keep_their_pauses, keep_their_places,
+  is_needed, is_on_time, is_over, is_paused, keep_their_order, keep_their_pauses, keep_their_places,
   keeps_place, leave_no_room, load, share, staying, stays, wait_out_pauses, without_id,
 }
 import ./turns { Amount, Cause, Limit, Name, Request, Span, Turn, day }
@@ -166,6 +166,19 @@ fn is_remembered(turn: Turn, limits: [Limit], now: Int) -> Bool {
 
   limits.any(limit => turn.still_counts(limit, now))
     or (not turn.is_taken and now < turn.deadline() + day)
+}
+
+// Whether books with these limits could have forgotten the turn by `now`. It was last seen at
+// `seen_at`, and may have moved up since. Once its deadline has passed, the answer is always yes,
+// in case its windows have been made longer.
+pub fn may_have_forgotten(turn: Turn, seen_at: Int, limits: [Limit], now: Int) -> Bool {
+  claim result
+    == (is_over(turn, now) or any at in min(turn.at, seen_at + notice)..=turn.at {
+      not is_needed(Turn { ..turn, at }, limits, now)
+    })
+
+  now >= turn.deadline()
+    or not is_remembered(Turn { ..turn, at: min(turn.at, seen_at + notice) }, limits, now)
 }
 
 pub fn Ledger.close(take self) -> Books {

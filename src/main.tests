@@ -403,6 +403,48 @@ test "a script that sleeps through a move to an earlier turn is booked again" wi
   })
 }
 
+test "a script is booked again if its turn moves up and is forgotten as it sleeps" with scenarios {
+  with_limits(() => {
+    for _ in 0..2 { _ = run_command("book minute -c 25") }
+    sleeper = start_waiting("take minute -c 25")
+    sleeper.signal(:stop)
+    for id in 1..=2 { _ = run_command("return {id}") }
+
+    // The script still thinks that its turn is at 2m.
+    sleep(70s)
+    start = Clock.monotonic()
+    _ = run_command("take minute")
+    sleeper.signal(:cont)
+    expect_admitted(sleeper, start, 60.1s)
+  })
+}
+
+test "a window that has grown doesn't make a forgotten turn look returned" with scenarios {
+  with_limits(() => {
+    _ = run_command("take second -c 10")
+    sleeper = start_waiting("take second -c 10")
+    sleeper.signal(:stop)
+    sleep(5s)
+    _ = run_command("limit second 10 1h")
+    sleeper.signal(:cont)
+    expect sleeper.wait_for_exit(1s) == 0
+  })
+}
+
+test "a script whose turn is returned as it sleeps isn't booked again" with scenarios {
+  with_limits(() => {
+    _ = run_command("take minute -c 25")
+    sleeper = start_waiting("take minute")
+    sleeper.signal(:stop)
+    sleep(30s)
+    _ = run_command("return 2")
+    sleep(each(1s, 1h))
+    sleeper.signal(:cont)
+    expect sleeper.wait_for_exit(1s) == 4
+    expect sleeper.stderr() == "pace: turn 2 was returned\n"
+  })
+}
+
 test "without PACE_DIR, the ledger is under the home folder" with scenarios {
   scenarios.run(main, autostart: false, files: [(boot_id, "a")], () => {
     expect run_command("HOME=/home/ann limit second 10 1s") == CommandResult {}

@@ -6,7 +6,7 @@
 // script can wait by watching this small file. Its lock is separate, so that a crowd of scripts
 // that are booking can't keep one from starting on time.
 import io
-import ./ledger { Books, Ledger }
+import ./ledger { Books, Ledger, may_have_forgotten }
 import ./ledger_clock { Stamp }
 import ./ledger_file { Damaged, Saved }
 import ./turns { Request, Ticket, Turn }
@@ -64,24 +64,31 @@ pub fn change<R: Owned, E>(
   (value, edition, stamp)
 }
 
-// Brings a sighting up to date. Returns false, and keeps the old ticket, if the turn is gone.
-pub fn look_again(folder: Path, edit seen: Sighting) -> Bool {
+// What has become of a turn. One that's `lost` is gone, and may have been missed and forgotten.
+pub type Fate = booked | returned | lost
+
+// Brings a sighting up to date. It keeps the old ticket if the turn is gone.
+pub fn look_again(folder: Path, edit seen: Sighting) -> Fate {
+  last_seen_at = seen.stamp.time
   edition_file = open_edition(folder)
   edition_file.lock(shared: true)
   edition = edition_file.read_all()
   seen.stamp = seen.stamp.advanced_to_now()
-  if edition == seen.edition { return true }
+  if edition == seen.edition { return :booked }
 
   file = io.open("{folder}/ledger")
   edition_file.unlock()
 
   // Every waiting script does this at once, so only one whose turn isn't in the front reads on.
   id = seen.ticket.turn.id
-  seen.ticket = find_ticket(ledger_file.read_front(file).books, id)
-    else find_ticket(ledger_file.read_all(file).books, id)
-    else return false
+  seen.ticket = find_ticket(ledger_file.read_front(file).books, id) else {
+    Saved { stamp, books } = ledger_file.read_all(file)
+    is_lost = may_have_forgotten(seen.ticket.turn, last_seen_at, books.limits, stamp.time)
+    find_ticket(books, id) else return if is_lost { :lost } else { :returned }
+  }
+
   seen.edition = edition
-  true
+  :booked
 }
 
 fn find_ticket(books: Books, id: Int) -> Ticket? {

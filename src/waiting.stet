@@ -16,10 +16,13 @@ pub fn wait_for_turn(folder: Path, take booked: Sighting) {
 
   var seen = booked
   loop {
-    if not store.look_again(folder, edit seen) {
-      // The ledger doesn't forget a turn before its deadline, so someone must have returned it.
-      if seen.stamp.time < seen.ticket.turn.deadline() { fail Ending.returned(seen.ticket.turn.id) }
-      seen = rebook(folder, seen.ticket.turn, seen.stamp.time)
+    match store.look_again(folder, edit seen) {
+      :booked => {}
+      :returned => fail Ending.returned(seen.ticket.turn.id)
+      :lost => {
+        seen = rebook(folder, seen.ticket.turn, was_late: true)
+        continue
+      }
     }
 
     now = seen.stamp.advanced_to_now().time
@@ -27,13 +30,13 @@ pub fn wait_for_turn(folder: Path, take booked: Sighting) {
       :go if tasks.is_canceled() => fail Ending.interrupted
       :go => return
       :wait(until) => sleep((until - now).clamp(0, poll_interval))
-      :missed => seen = rebook(folder, seen.ticket.turn, now)
+      :missed =>
+        seen = rebook(folder, seen.ticket.turn, was_late: now >= seen.ticket.turn.deadline())
     }
   }
 }
 
-fn rebook(folder: Path, take missed: Turn, now: Int) -> Sighting {
-  was_late = now >= missed.deadline()
+fn rebook(folder: Path, take missed: Turn, was_late: Bool) -> Sighting {
   request = if was_late { with_more_grace(missed.request) } else { missed.request }
   store.change_turn(folder, ledger => ledger.rebook(missed.id, request))
 }

@@ -20,6 +20,13 @@ fn uptime() -> Size { Process.read_clock(:since_boot) / 1_000_000 }
 pub fn Stamp.advanced_to(self, take reading: Reading) -> Stamp {
   claim result.time >= @time
 
+  // Within one boot the date makes no difference, and time passes just as fast as the uptime.
+  claim if (old reading).boot == @reading.boot and (old reading).uptime >= @reading.uptime {
+    result.time - @time == (old reading).uptime - @reading.uptime
+  }
+
+  claim result.reading == old reading
+
   is_same_boot = reading.boot == @reading.boot and reading.uptime >= @reading.uptime
   elapsed = if is_same_boot {
     reading.uptime - @reading.uptime

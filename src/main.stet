@@ -43,6 +43,20 @@ fn RequestOptions.request(self, limits: [Name]) -> Request {
   Request { cost: @cost, limits, grace: durations.to_span(@grace) }
 }
 
+// Nothing but the store's two ways of saving can change the ledger.
+claim never uses store.save except [store.book, store.change]
+
+claim never uses files except [
+  files.read,
+  io.make_folders,
+  io.lock,
+  store.open_edition,
+  io.File.lock,
+  io.File.unlock,
+  io.File.write_at,
+  store.save,
+]
+
 fn shared_folder() -> Path fails settings.Invalid {
   settings.path("PACE_DIR")
     else settings.path("HOME/.local/state/pace")
@@ -50,6 +64,8 @@ fn shared_folder() -> Path fails settings.Invalid {
 }
 
 fn run(command: Command, folder: Path) {
+  claim if succeeds and command is :take_turn(_, _) | :wait(_) { waiting.wait_for_turn returned _ }
+
   match command {
     :limit(name, amount, window) => {
       io.make_folders(folder)
@@ -120,6 +136,8 @@ fn report_refusal(refusal: Refusal) -> u8 {
 }
 
 fn run_and_report(command: Command, folder: Path) -> u8 {
+  claim if result == 0 { run returned _ }
+
   run(command, folder) catch e {
     return match e {
       Refusal(refusal) => report_refusal(refusal)

@@ -22,6 +22,11 @@ pub fn read(folder: Path) -> Ledger {
 
 // Books a turn. It's on the disk when this returns.
 pub fn book(folder: Path, request: Request, is_taken: Bool) -> Sighting {
+  claim before load(_) { io.lock returned _ }
+  claim if succeeds {
+    save returned _ and any Ticket.of(turn, _) returned _ { Ledger.book returned turn }
+  }
+
   _lock = io.lock("{folder}/")
   edition = open_edition(folder).read_all()
   var (ledger, stamp) = open_now(load(folder))
@@ -46,6 +51,13 @@ pub fn change<R: Owned, E>(
   folder: Path,
   edit_ledger: fn(edit Ledger) -> R fails E,
 ) -> (R, List<u8>, Stamp) {
+  claim before load(_) { io.lock returned _ }
+  claim if succeeds { save returned _ }
+
+  // The edition is locked from before the clock is read until the save, and is changed first.
+  claim before open_now(_) { io.File.lock(shared: false) returned _ }
+  claim before save(_, _, _) { io.File.write_at returned _ and io.File.unlock never called }
+
   _lock = io.lock("{folder}/")
   saved = load(folder)
 
@@ -69,6 +81,10 @@ pub type Fate = booked | returned | lost
 
 // Brings a sighting up to date. It keeps the old ticket if the turn is gone.
 pub fn look_again(folder: Path, edit seen: Sighting) -> Fate {
+  // No change can come between reading the clock and opening the ledger.
+  claim before Stamp.advanced_to_now(_) { io.File.lock returned _ and io.File.unlock never called }
+  claim before io.open(_) { io.File.unlock never called }
+
   last_seen_at = seen.stamp.time
   edition_file = open_edition(folder)
   edition_file.lock(shared: true)
@@ -99,6 +115,11 @@ fn find_ticket(books: Books, id: Int) -> Ticket? {
 fn open_edition(folder: Path) -> io.File { io.open_to_write("{folder}/edition", durable: false) }
 
 fn load(folder: Path) -> Saved {
+  // Only a ledger that doesn't exist counts as empty.
+  claim if succeeds {
+    ledger_file.read_all returned result or io.open failed io.Error { reason: :missing, .. }
+  }
+
   file = io.open("{folder}/ledger") catch io.Error { reason: :missing, .. } {
     return Saved { stamp: Stamp { time: 0, reading: ledger_clock.read() }, books: Books {} }
   }
@@ -107,6 +128,12 @@ fn load(folder: Path) -> Saved {
 }
 
 fn save(folder: Path, stamp: Stamp, take ledger: Ledger) {
+  claim if succeeds {
+    any io.save(_, contents, durable) returned _ {
+      durable and ledger_file.encode returned contents
+    }
+  }
+
   contents = ledger_file.encode(Saved { stamp, books: ledger.close() })
 
   // If a signal cut the save short, the command couldn't tell whether it had a turn to return.

@@ -1,5 +1,6 @@
 // Waits for a turn that this process has taken.
 import tasks
+import ./ledger_clock { Stamp }
 import ./store { Sighting }
 import ./turns { Request, Ticket, Turn, longest_span }
 
@@ -13,6 +14,14 @@ pub type Ending = interrupted | returned(id: Int)
 // Returns once the script may start its work, which it should then do at once.
 pub fn wait_for_turn(folder: Path, take booked: Sighting) {
   claim if succeeds { last Ticket.verdict returned :go }
+
+  // Each verdict is on what the latest look found, and on the latest reading of the clock.
+  claim before Ticket.verdict(ticket, seen_at, now) {
+    (last store.look_again(_, found) returned :booked
+        and ticket == found.ticket
+        and seen_at == found.stamp.time)
+      and (last Stamp.advanced_to_now returned stamp and now == stamp.time)
+  }
 
   var seen = booked
   loop {

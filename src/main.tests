@@ -5,6 +5,9 @@ import server/scenarios {
 }
 import tasks
 import unix { SignalKind }
+import ./ledger { Books }
+import ./ledger_clock { Reading, Stamp }
+import ./turns { Limit, Turn }
 
 const boot_id = "/proc/sys/kernel/random/boot_id"
 
@@ -77,6 +80,36 @@ test "a damaged ledger is reported, and is left as it is" (position: u16, is_cut
     expect run_command("book minute")
       == failure(1, "the ledger is damaged, or is from a newer version")
     expect read_file_bytes("team/ledger") == contents
+  })
+}
+
+test "a ledger whose turns don't fit its limits is reported as damaged" with scenarios {
+  with_limits(() => {
+    request = Request { cost: 11, limits: ["second"], grace: 100 }
+    books = Books {
+      limits: [Limit { name: "second", amount: 10, window: 60_000 }],
+      turns: [Turn { id: 1, request, at: 0, cause: none, is_taken: true }],
+      next_id: 2,
+    }
+
+    stamp = Stamp { time: 0, reading: Reading { boot: "a", uptime: 0, date: 0 } }
+    contents = ledger_file.encode(ledger_file.Saved { stamp, books })
+    write_file("team/ledger", contents)
+    expect run_command("take second")
+      == failure(1, "the ledger is damaged, or is from a newer version")
+    expect read_file_bytes("team/ledger") == contents
+  })
+}
+
+test "a full disk lets nobody through, and loses nothing" with scenarios {
+  with_limits(() => {
+    _ = run_command("take minute -c 20")
+    before = read_file_bytes("team/ledger")
+    set_disk_fault(:full)
+    expect run_command(each("take minute", "return 1", "pause 1h", "limit minute 30 1m"))
+      is CommandResult { exit_code: 1, stdout: "", .. }
+    set_disk_fault(:ok)
+    expect read_file_bytes("team/ledger") == before
   })
 }
 
@@ -182,6 +215,17 @@ test "a returned turn goes to the script that's waiting" with scenarios {
     expect run_command("return 1") == CommandResult {}
     expect_admitted(next, start, 250ms)
     expect run_command("return 3") == failure(4, "turn 3 isn't booked")
+  })
+}
+
+test "a script notices in time that its turn has moved up, whenever it last looked" with scenarios {
+  with_limits(() => {
+    _ = run_command("take minute -c 25")
+    next = start_waiting("take minute -c 25 --grace 20ms")
+    sleep(30ms * each(0..10))
+    start = Clock.monotonic()
+    _ = run_command("return 1")
+    expect_admitted(next, start, 250ms)
   })
 }
 
@@ -292,6 +336,18 @@ test "a script that's stopped by a signal returns its turn" with scenarios {
   })
 }
 
+test "whenever a signal comes, a script either gets its turn or leaves it unspent" with scenarios {
+  with_limits(() => {
+    set_disk_fault(:slow(10ms), optional: true)
+    script = start_command("take minute -c 25")
+    sleep(2ms * each(0..25))
+    script.signal(:term)
+    _ = script.wait_for_exit(1s)
+    is_spent = run_command("status minute").stdout.contains("would wait")
+    expect is_spent == (script.stdout() == "1\n")
+  })
+}
+
 test "a turn whose id can't be printed is returned" with scenarios {
   with_limits(() => {
     process = start_command("{each("take", "book")} minute -c 25")
@@ -347,6 +403,74 @@ test "scripts that run at once are all served, and stay within the limit" with s
     ]))
     expect admitted.size == 4
     expect_within(admitted, 10, 1s)
+  })
+}
+
+type Delay = Int where 0 <= it <= 30
+type Cost = Int where 1 <= it <= 10
+
+type Action =
+  | take_turn(Cost)
+  | book_and_wait(Cost, Delay)
+  | book_and_return(Cost, Delay)
+  | pause(Delay)
+
+data Script { delay: Delay, action: Action }
+type Scripts = List<Script> where it.size <= 8
+
+type Outcome =
+  | admitted(cost: Int, at: MonotonicTime)
+  | paused(from: MonotonicTime, until: MonotonicTime)
+  | returned
+
+fn output_of(arguments: Str) -> Text {
+  done = run_command(arguments)
+  expect (done.exit_code, done.stderr) == (0, "")
+  done.stdout.trim()
+}
+
+fn play(script: Script) -> Outcome {
+  sleep(100ms * script.delay)
+  match script.action {
+    :take_turn(cost) => {
+      _ = output_of("take second long -c {cost}")
+      :admitted(cost, Clock.monotonic())
+    }
+    :book_and_wait(cost, delay) => {
+      id = output_of("book second long -c {cost}")
+      sleep(100ms * delay)
+      _ = output_of("wait {id}")
+      :admitted(cost, Clock.monotonic())
+    }
+    :book_and_return(cost, delay) => {
+      id = output_of("book second long -c {cost}")
+      sleep(100ms * delay)
+      _ = output_of("return {id}")
+      :returned
+    }
+    :pause(delay) => {
+      length = 100ms * (delay + 1)
+      until = Clock.monotonic() + length
+      _ = output_of("pause {length} second")
+      :paused(Clock.monotonic(), until)
+    }
+  }
+}
+
+test "any mix of scripts is served within the limits, and outside the pauses" (scripts: Scripts)
+    with scenarios {
+  with_limits(() => {
+    _ = output_of("limit long 15 3s")
+    outcomes = tasks.map(scripts, script => play(script))
+    admitted = outcomes.filter_map(outcome => {
+      if outcome is :admitted(cost, at) { some((cost, at)) } else { none }
+    })
+
+    expect_within(admitted, 10, 1s)
+    expect_within(admitted, 15, 3s)
+    for outcome in outcomes {
+      if outcome is :paused(from, until) { expect admitted.all(((_, at)) => not from < at < until) }
+    }
   })
 }
 

@@ -4,6 +4,8 @@
 - **Should a due turn with no paused limit make way for one that booked before it?** It stays where
   it is, as the owner asked, and keeps its room. So if a pause moves two earlier turns together under
   a limit that they share with it, the second may have to wait for that room, even if it's larger.
+- **Should a pause with no names cover a limit that's added while it lasts?** It doesn't, so a script
+  that names only the new limit is let through.
 
 ## Rules that must always hold
 1. The costs admitted in any window never add up to more than its limit, however many scripts run at
@@ -23,7 +25,8 @@
   but to no sooner than 250 ms from then, since they look for changes every 100 ms.
 - A turn from `book` isn't moved earlier until `wait` is called for it, since its script would miss it.
 - A turn from `book` that nobody waits for still counts as spent, unless it's returned. `wait` accepts
-  it for at least a day after it's missed, and books it again under the same id.
+  it for at least a day after it's missed, and books it again under the same id. If a limit has since
+  become too small for it, `wait` exits with 3, and the turn is kept.
 - A waiting script that misses its turn gets twice the grace next time, so a slow disk can't keep it
   out for good.
 - A script that was let through just before a pause isn't called back.

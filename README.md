@@ -74,31 +74,60 @@ under `umask 002`. Everyone who can write there is trusted.
 
 Proved, about the ledger in memory:
 - The turns in it never put any window, from the present on, over its limit, whenever in their grace
-  periods the scripts start. Every booking, return, pause and change of limit keeps that true.
-- Opening the ledger forgets no turn that still counts.
-- A new booking gets the earliest time that all its limits and pauses allow, and moves no other turn.
+  periods the scripts start. Every command keeps that true.
+- Opening the ledger forgets no turn that still counts under the limits as they are then, and keeps
+  the order of the rest. It never rejects one whose turns fit.
+- A new booking gets the earliest time that all its limits and pauses allow, and moves no other
+  turn.
 - A request is refused exactly if it names an unknown limit or is larger than one, and then it books
   nothing.
+- Taking a booked turn keeps its place if it's on time. A missed one goes to the back of the line,
+  at a time no later than the first that's free. Neither makes anyone else's turn later.
 - A return removes only that turn, and makes nobody's turn later.
-- Reporting a pause pauses each of its limits for at least that long, and no other. Of the turns whose
-  time has come, it moves just the due ones that have a paused limit.
-- A pause keeps every turn, with its id, its grace and its place in the booking order. A turn that it
-  moves waits only for the pauses, the turns that were booked before it, and those that stay. So the
-  first turn that's on time waits for nothing but its own time and the end of its pauses.
-- A wait succeeds only after finding, from the turn, pauses and time that it last read, that the
-  turn has come, its grace period hasn't ended, and none of its limits is paused.
+- A change of limit is refused exactly if the turns wouldn't fit. It changes only that limit's
+  numbers, so a pause of it stands, and it makes nobody's turn later.
+- A pause is refused only for an unknown limit. It pauses each of its limits for at least that long,
+  and no other. Of the turns whose time has come, it moves just the due ones that have a paused
+  limit.
+- A pause keeps every turn, with its id, its grace and its place in the booking order. A turn that
+  it moves waits only for the pauses, the turns that were booked before it, and those that stay. So
+  the first turn that's on time waits for nothing but its own time and the end of its pauses.
+- No command shortens a pause, or changes the booking order, apart from the one turn that it adds,
+  removes or books again.
+- Every command keeps these true, if it finds them so: no turn that's due or to come could start
+  during a pause of one of its limits, and no two turns have the same id.
+- After any change but a new booking, no waiting script could have an earlier turn, from 250 ms on,
+  without moving another.
+
+Proved, about the code around it:
+- `take` and `wait` succeed only after finding, from the turn and pauses that they last read and
+  their last reading of the clock, that the turn has come, its grace period hasn't ended, and none
+  of its limits is paused.
+- A change to the ledger takes a lock before it reads, and succeeds only after a durable save. Only
+  a missing ledger counts as empty.
+- A change that may move turns takes a second lock before it reads the clock, and writes the mark
+  that waiting scripts watch before it saves.
+- The file puts the turns that are past their deadlines first. That order loses no turn, changes no
+  window's total, and keeps the turns that can still be used in booking order.
+- The ledger's clock never goes back, and within one boot the date doesn't affect it.
+
+These stop at single commands. That the next command reads what the last one wrote, that the locks
+are held for long enough and keep others out, and that the right files and values are passed between
+these parts, is only tested.
 
 Checked on every run: the file's checksums, and that the turns in it fit their limits.
 
 Only tested:
-- How far waiting scripts move up after a return or a pause, against a slow model, and that later
-  commands keep a pause in force and the turns in booking order.
-- The file, the locks, the clock, and that a waiting script hears of changes. These run on a simulated
-  machine with concurrent commands, kills, power cuts and a failing disk, and for real in test/.
-- The status view, the command line and signals.
+- Which waiting script gets the room that comes free, and whole series of commands. These are
+  compared with a slow model, both in memory and through the file.
+- The file's bytes, the locks, the machine's clocks, that a waiting script hears of changes, and how
+  it tells a returned turn from a forgotten one. These run on a simulated machine with concurrent
+  commands, kills, power cuts and a failing disk. test/ runs a real crowd, and checks sliding
+  windows.
+- The status view, the command line, exit codes and signals.
 
-Nothing covers the time from `pace` exiting to the call reaching the supplier, apart from what's left
-of the grace period.
+Nothing covers the time from `pace` exiting to the call reaching the supplier, apart from what's
+left of the grace period. No test suspends the machine.
 
 ## Size
 

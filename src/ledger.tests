@@ -192,6 +192,14 @@ test "a pause outlasts a shorter one, a return and a change of its limit" {
   expect ledger.book(long(1)).at == 5000
 }
 
+// This is an open question in NOTES.md.
+test "a pause of all the limits doesn't cover one that's added later" {
+  var ledger = sample()
+  ledger.pause([], 5000)
+  ledger.set_limit("new", 1, 100)
+  expect ledger.book(Request { ..short(1), limits: ["new"] }).at == 0
+}
+
 test "a small request that slipped in ahead doesn't push a large one back after a pause" {
   var ledger = sample()
   _ = ledger.book(long(25))
@@ -264,7 +272,7 @@ test "a due turn that one pause leaves alone is still in booking order at the ne
   expect ledger.times() == [300, 410]
 }
 
-// This is the open question in NOTES.md.
+// This is an open question in NOTES.md.
 test "a due turn with no paused limit keeps its room, even from turns that booked before it" {
   var ledger = sample()
   _ = ledger.book(short(2), is_taken: true)

@@ -342,9 +342,10 @@ test "whenever a signal comes, a script either gets its turn or leaves it unspen
     script = start_command("take minute -c 25")
     sleep(2ms * each(0..25))
     script.signal(:term)
-    _ = script.wait_for_exit(1s)
+    is_admitted = script.wait_for_exit(1s) == 0
     is_spent = run_command("status minute").stdout.contains("would wait")
-    expect is_spent == (script.stdout() == "1\n")
+    expect is_spent == is_admitted
+    if is_admitted { expect script.stdout() == "1\n" }
   })
 }
 

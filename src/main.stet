@@ -157,7 +157,9 @@ fn main() -> u8 {
   (exit_code, received) =
     sockets.until_signal([:int, :term, :hup], 10s, () => run_and_report(command, folder))
 
-  // Shells expect a program to end by the signal that it received.
-  if received is some(signal) { Signals.exit_with_signal(signal) }
+  // It's too late to return a turn that has been handed over, so the script has to hear that it's
+  // got it. Otherwise, shells expect a program to end by the signal that it received.
+  has_turn = exit_code == 0 and command is :take_turn(_, _) | :book(_, _) | :wait(_)
+  if not has_turn and received is some(signal) { Signals.exit_with_signal(signal) }
   exit_code
 }

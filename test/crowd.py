@@ -5,6 +5,7 @@ A busy machine can only make a script seem later than it was, so nothing here ha
 time, and a script counts against a window only if it was certainly let through in it. The exact
 times are checked on the simulated machine, in src/main.tests.
 """
+import fcntl
 import os
 import signal
 import subprocess
@@ -123,9 +124,34 @@ def a_pause_holds_a_script():
     assert time.monotonic() - start >= 0.999  # The ledger's clock counts whole milliseconds.
 
 
+def a_stalled_reader_causes_no_burst():
+    """The scripts print their ids to a pipe that's full, as when their output goes to `less`."""
+    pace("limit piped 1 300ms")
+    reader, writer = os.pipe()
+    size = fcntl.fcntl(writer, fcntl.F_GETPIPE_SZ)
+    os.write(writer, bytes(size))
+    scripts = [subprocess.Popen([PROGRAM, "take", "piped"], stdout=writer) for _ in range(3)]
+    os.close(writer)
+    time.sleep(1.5)
+
+    def finish(script):
+        assert script.wait(timeout=50) == 0
+        return Run(resumed, now(), 1)
+
+    resumed = now()
+    with open(reader, "rb") as output, ThreadPoolExecutor(len(scripts)) as pool:
+        runs = pool.map(finish, scripts)
+        ids = output.read()[size:].split()
+
+    excess = find_excess(list(runs), 1, 0.3)
+    assert not excess, excess
+    assert len(ids) == len(set(ids)) == len(scripts), ids
+
+
 the_check_sees_a_burst_after_a_quiet_spell()
 a_crowd_is_paced()
 a_waiting_script_hears_of_a_return()
 a_signal_returns_the_turn()
 a_pause_holds_a_script()
+a_stalled_reader_causes_no_burst()
 pace("take short --cost 21", exit_code=3)

@@ -66,6 +66,13 @@ fn shared_folder() -> Path fails settings.Invalid {
 fn run(command: Command, folder: Path) {
   claim if succeeds and command is :take_turn(_, _) | :wait(_) { waiting.wait_for_turn returned _ }
 
+  // Printing may block for any length of time, so the turn is checked after that too.
+  claim if succeeds and command is :take_turn(_, _) | :wait(_) {
+    after io.write_stdout returned _ { waiting.wait_for_turn returned _ }
+  }
+
+  claim never uses Console except [io.write_stdout]
+
   match command {
     :limit(name, amount, window) => {
       io.make_folders(folder)

@@ -15,6 +15,13 @@ pub type Ending = interrupted | returned(id: Int)
 pub fn wait_for_turn(folder: Path, take booked: Sighting) {
   claim if succeeds { last Ticket.verdict returned :go }
 
+  // Whatever it has had to wait for, the verdict to go comes afterwards.
+  claim if succeeds {
+    (after sleep returned _ { Ticket.verdict returned :go })
+      and (after store.look_again returned _ { Ticket.verdict returned :go })
+      and (after rebook returned _ { Ticket.verdict returned :go })
+  }
+
   // Each verdict is on what the latest look found, and on the latest reading of the clock.
   claim before Ticket.verdict(ticket, seen_at, now) {
     (last store.look_again(_, found) returned :booked

@@ -79,10 +79,14 @@ fn run(command: Command, folder: Path) {
       _ = store.change(folder, ledger => ledger.set_limit(name, amount, durations.to_span(window)))
     }
     :take_turn(limits, options) => {
-      booked = store.book(folder, options.request(limits), is_taken: true)
-      hand_over(folder, booked.ticket.turn.id, () => {
-        waiting.wait_for_turn(folder, booked)
-        io.write_stdout("{booked.ticket.turn.id}\n")
+      var seen = store.book(folder, options.request(limits), is_taken: true)
+      id = seen.ticket.turn.id
+      hand_over(folder, id, () => {
+        waiting.wait_for_turn(folder, edit seen)
+        io.write_stdout("{id}\n")
+
+        // This returns at once, unless a slow reader has made the script miss its turn.
+        waiting.wait_for_turn(folder, edit seen)
       })
     }
     :book(limits, options) => {
@@ -90,8 +94,8 @@ fn run(command: Command, folder: Path) {
       hand_over(folder, id, () => io.write_stdout("{id}\n"))
     }
     :wait(id) => {
-      taken = store.change_turn(folder, ledger => ledger.take_turn(id))
-      hand_over(folder, id, () => waiting.wait_for_turn(folder, taken))
+      var seen = store.change_turn(folder, ledger => ledger.take_turn(id))
+      hand_over(folder, id, () => waiting.wait_for_turn(folder, edit seen))
     }
     :give_back(id) => _ = store.change(folder, ledger => ledger.give_back(id))
     :pause(length, limits) => {

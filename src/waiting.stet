@@ -2,7 +2,7 @@
 import tasks
 import ./ledger_clock { Stamp }
 import ./store { Sighting }
-import ./turns { Request, Ticket, Turn, longest_span }
+import ./turns { Request, Ticket, longest_span }
 
 // How often a waiting script looks for changes, which has to be well within `ledger.notice`. This
 // also bounds what's lost when the machine is suspended, since a sleep doesn't count that time.
@@ -12,7 +12,7 @@ const poll_interval = 100
 pub type Ending = interrupted | returned(id: Int)
 
 // Returns once the script may start its work, which it should then do at once.
-pub fn wait_for_turn(folder: Path, take booked: Sighting) {
+pub fn wait_for_turn(folder: Path, edit seen: Sighting) {
   claim if succeeds { last Ticket.verdict returned :go }
 
   // Whatever it has had to wait for, the verdict to go comes afterwards.
@@ -30,13 +30,12 @@ pub fn wait_for_turn(folder: Path, take booked: Sighting) {
       and (last Stamp.advanced_to_now returned stamp and now == stamp.time)
   }
 
-  var seen = booked
   loop {
     match store.look_again(folder, edit seen) {
       :booked => {}
       :returned => fail Ending.returned(seen.ticket.turn.id)
       :lost => {
-        seen = rebook(folder, seen.ticket.turn, was_late: true)
+        rebook(folder, edit seen, was_late: true)
         continue
       }
     }
@@ -46,15 +45,15 @@ pub fn wait_for_turn(folder: Path, take booked: Sighting) {
       :go if tasks.is_canceled() => fail Ending.interrupted
       :go => return
       :wait(until) => sleep((until - now).clamp(0, poll_interval))
-      :missed =>
-        seen = rebook(folder, seen.ticket.turn, was_late: now >= seen.ticket.turn.deadline())
+      :missed => rebook(folder, edit seen, was_late: now >= seen.ticket.turn.deadline())
     }
   }
 }
 
-fn rebook(folder: Path, take missed: Turn, was_late: Bool) -> Sighting {
+fn rebook(folder: Path, edit seen: Sighting, was_late: Bool) {
+  missed = copy seen.ticket.turn
   request = if was_late { with_more_grace(missed.request) } else { missed.request }
-  store.change_turn(folder, ledger => ledger.rebook(missed.id, request))
+  seen = store.change_turn(folder, ledger => ledger.rebook(missed.id, request))
 }
 
 // With the same grace again, a script on a slow disk or a busy machine might miss every turn.

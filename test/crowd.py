@@ -148,10 +148,35 @@ def a_stalled_reader_causes_no_burst():
     assert len(ids) == len(set(ids)) == len(scripts), ids
 
 
+def wakeups_while_locked(line, name, mode):
+    """How often the command wakes, if this file is locked for its first two seconds."""
+    held = os.open(os.path.join(os.environ["PACE_DIR"], name), os.O_RDONLY)
+    fcntl.flock(held, mode)
+    command = subprocess.Popen([PROGRAM, *line.split()], stdout=subprocess.DEVNULL)
+    time.sleep(2)
+    os.close(held)
+    _, status, usage = os.wait4(command.pid, 0)
+    assert status == 0
+    return usage.ru_nvcsw
+
+
+def waiting_for_a_lock_leaves_the_processor_to_its_holder():
+    pace("limit roomy 100 1s")
+    for line, name, mode in [
+        ("book roomy", ".", fcntl.LOCK_EX),
+        ("pause 1ms roomy", ".", fcntl.LOCK_EX),
+        ("pause 1ms roomy", "edition", fcntl.LOCK_SH),
+        ("take roomy", "edition", fcntl.LOCK_EX),
+    ]:
+        wakeups = wakeups_while_locked(line, name, mode)
+        assert wakeups < 500, (line, name, wakeups)
+
+
 the_check_sees_a_burst_after_a_quiet_spell()
 a_crowd_is_paced()
 a_waiting_script_hears_of_a_return()
 a_signal_returns_the_turn()
 a_pause_holds_a_script()
 a_stalled_reader_causes_no_burst()
+waiting_for_a_lock_leaves_the_processor_to_its_holder()
 pace("take short --cost 21", exit_code=3)

@@ -46,6 +46,10 @@ fn RequestOptions.request(self, limits: [Name]) -> Request {
 // Nothing but the store's two ways of saving can change the ledger.
 claim never uses store.save except [store.book, store.change]
 
+// The library's own wait for a lock tries so often that a crowd would starve the lock's holder.
+claim before io.lock(_, wait, _) { wait == 0s }
+claim before io.File.lock(_, wait, _) { wait == 0s }
+
 claim never uses files except [
   files.read,
   io.make_folders,

@@ -9,6 +9,7 @@ import io
 import ./ledger { Books, Ledger, may_have_forgotten }
 import ./ledger_clock { Stamp }
 import ./ledger_file { Damaged, Saved }
+import ./locks
 import ./turns { Request, Ticket, Turn }
 
 // A turn as it stood in an edition of the ledger, which was still the latest at the stamp.
@@ -27,7 +28,7 @@ pub fn book(folder: Path, request: Request, is_taken: Bool) -> Sighting {
     save returned _ and any Ticket.of(turn, _) returned _ { Ledger.book returned turn }
   }
 
-  _lock = io.lock("{folder}/")
+  _lock = locks.wait_for(() => io.lock("{folder}/", 0s))
   edition = open_edition(folder).read_all()
   var (ledger, stamp) = open_now(load(folder))
   ticket = Ticket.of(ledger.book(request, is_taken), ledger.limits())
@@ -58,13 +59,13 @@ pub fn change<R: Owned, E>(
   claim before open_now(_) { io.File.lock(shared: false) returned _ }
   claim before save(_, _, _) { io.File.write_at returned _ and io.File.unlock never called }
 
-  _lock = io.lock("{folder}/")
+  _lock = locks.wait_for(() => io.lock("{folder}/", 0s))
   saved = load(folder)
 
   // The clock has to be read under this lock. Then a script has either seen that its turn has come,
   // in which case so does the edit, or it will see the new edition before it starts.
   edition_file = open_edition(folder)
-  edition_file.lock()
+  locks.wait_for(() => edition_file.lock(0s))
   var (ledger, stamp) = open_now(saved)
   value = edit_ledger(edit ledger)
 
@@ -87,7 +88,7 @@ pub fn look_again(folder: Path, edit seen: Sighting) -> Fate {
 
   last_seen_at = seen.stamp.time
   edition_file = open_edition(folder)
-  edition_file.lock(shared: true)
+  locks.wait_for(() => edition_file.lock(0s, shared: true))
   edition = edition_file.read_all()
   seen.stamp = seen.stamp.advanced_to_now()
   if edition == seen.edition { return :booked }

@@ -336,6 +336,17 @@ test "a script that's stopped by a signal returns its turn" with scenarios {
   })
 }
 
+test "scripts that are stopped together all return their turns, however they queue" with scenarios {
+  with_limits(() => {
+    _ = run_command("pause 1h")
+    scripts = List.filled_by(20, _ => start_waiting("take minute"))
+    set_disk_fault(:slow(300ms))
+    for script in scripts { script.signal(:int) }
+    for script in scripts { expect script.wait_for_exit(1m) == 130 }
+    expect not run_command("status").stdout.contains("waiting")
+  })
+}
+
 test "whenever a signal comes, a script either gets its turn or leaves it unspent" with scenarios {
   with_limits(() => {
     set_disk_fault(:slow(10ms), optional: true)

@@ -349,11 +349,14 @@ test "scripts that are stopped together all return their turns, however they que
 
 test "whenever a signal comes, a script either gets its turn or leaves it unspent" with scenarios {
   with_limits(() => {
-    set_disk_fault(:slow(10ms), optional: true)
+    _ = run_command("limit minute 25 1h")
+    step = each(2ms, 1s)
+    set_disk_fault(:slow(step * 5), optional: true)
     script = start_command("{each("take", "book")} minute -c 25")
-    sleep(2ms * each(0..25))
+    sleep(step * each(0..25))
     script.signal(:term)
-    is_admitted = script.wait_for_exit(1s) == 0
+    is_admitted = script.wait_for_exit(step * 500) == 0
+    set_disk_fault(:ok)
     is_spent = run_command("status minute").stdout.contains("would wait")
     expect is_spent == is_admitted
     if is_admitted { expect script.stdout() == "1\n" }
@@ -363,11 +366,14 @@ test "whenever a signal comes, a script either gets its turn or leaves it unspen
 test "whenever a signal comes, wait uses its turn, returns it or leaves it booked" with scenarios {
   with_limits(() => {
     _ = run_command("book minute -c 25 --grace 1m")
-    set_disk_fault(:slow(10ms), optional: true)
+    _ = run_command("limit minute 25 1h")
+    step = each(2ms, 1s)
+    set_disk_fault(:slow(step * 5), optional: true)
     script = start_command("wait 1")
-    sleep(2ms * each(0..25))
+    sleep(step * each(0..25))
     script.signal(:term)
-    is_admitted = script.wait_for_exit(1s) == 0
+    is_admitted = script.wait_for_exit(step * 500) == 0
+    set_disk_fault(:ok)
     is_spent = run_command("status minute").stdout.contains("would wait")
     is_still_booked = run_command("wait 1").exit_code == 0
     expect is_admitted == (is_spent and not is_still_booked)

@@ -4,6 +4,7 @@ import io
 import settings
 import sockets
 import system
+import tasks
 import ./durations { Length }
 import ./ledger { Refusal }
 import ./ledger_file
@@ -101,7 +102,7 @@ fn run(command: Command, folder: Path) {
       var seen = store.change_turn(folder, ledger => ledger.take_turn(id))
       hand_over(folder, id, () => waiting.wait_for_turn(folder, edit seen))
     }
-    :give_back(id) => _ = store.change(folder, ledger => ledger.give_back(id))
+    :give_back(id) => give_back(folder, id)
     :pause(length, limits) => {
       _ = store.change(folder, ledger => ledger.pause(limits, durations.to_span(length)))
     }
@@ -111,11 +112,16 @@ fn run(command: Command, folder: Path) {
   }
 }
 
+fn give_back(folder: Path, id: Int) { _ = store.change(folder, ledger => ledger.give_back(id)) }
+
+// One Ctrl-C may stop a whole crowd, whose scripts then return their turns one at a time.
+const time_to_return = 1m
+
 // Runs the steps that give a turn to the script. If they fail or a signal stops them, the script
 // won't use the turn, so it's returned.
 fn hand_over<E>(folder: Path, id: Int, steps: fn() fails E) {
   steps() catch failure {
-    _ = as_cleanup(() => _ = store.change(folder, ledger => ledger.give_back(id))) catch _ {
+    tasks.uncanceled(time_to_return, () => give_back(folder, id)) catch _ {
       Log.line("pace: turn {id} couldn't be returned, so it still counts")
     }
 
@@ -169,8 +175,11 @@ fn run_and_report(command: Command, folder: Path) -> u8 {
 fn main() -> u8 {
   command = cli.read<Command>("pace") catch e { return cli.report(e) }
   folder = shared_folder() catch e { return report(:mistaken, "{e}") }
-  (exit_code, received) =
-    sockets.until_signal([:int, :term, :hup], 10s, () => run_and_report(command, folder))
+  (exit_code, received) = sockets.until_signal(
+    [:int, :term, :hup],
+    time_to_return + 10s,
+    () => run_and_report(command, folder),
+  )
 
   // It's too late to return a turn that has been handed over, so the script has to hear that it's
   // got it. Otherwise, shells expect a program to end by the signal that it received.

@@ -347,6 +347,19 @@ test "scripts that are stopped together all return their turns, however they que
   })
 }
 
+test "a script that can't return its turn within a minute says so, and ends" with scenarios {
+  with_limits(() => {
+    _ = run_command("pause 1h")
+    script = start_waiting("take minute")
+    set_disk_fault(:slow(1s))
+    holder = start_waiting("book second")
+    holder.signal(:stop)
+    script.signal(:term)
+    expect script.wait_for_exit(61s) == 143
+    expect script.stderr().contains("turn 1 couldn't be returned")
+  })
+}
+
 test "whenever a signal comes, a script either gets its turn or leaves it unspent" with scenarios {
   with_limits(() => {
     _ = run_command("limit minute 25 1h")

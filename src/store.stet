@@ -6,6 +6,7 @@
 // script can wait by watching this small file. Its lock is separate, so that a crowd of scripts
 // that are booking can't keep one from starting on time.
 import io
+import tasks
 import ./ledger { Books, Ledger, may_have_forgotten }
 import ./ledger_clock { Stamp }
 import ./ledger_file { Damaged, Saved }
@@ -138,7 +139,7 @@ fn save(folder: Path, stamp: Stamp, take ledger: Ledger) {
   contents = ledger_file.encode(Saved { stamp, books: ledger.close() })
 
   // If a signal cut the save short, the command couldn't tell whether it had a turn to return.
-  as_cleanup(() => io.save("{folder}/ledger", contents))
+  tasks.uncanceled(forever, () => io.save("{folder}/ledger", contents))
 }
 
 fn open_now(take saved: Saved) -> (Ledger, Stamp) {

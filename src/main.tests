@@ -600,6 +600,25 @@ test "a window that has grown doesn't make a forgotten turn look returned" with 
   })
 }
 
+// Nobody returns the sleeper's turn. It moves up from 22s, and may then be forgotten.
+fn expect_sleeper_served(sleep_for: Duration, new_window: Str) {
+  with_limits(() => {
+    _ = run_command("book second -c 10 --grace 21s")
+    sleeper = start_waiting("take second -c 10")
+    sleeper.signal(:stop)
+    _ = run_command("return 1")
+    sleep(sleep_for)
+    expect run_command("limit second 10 {new_window}") == CommandResult {}
+    sleeper.signal(:cont)
+    expect sleeper.wait_for_exit(1s) == 0
+  })
+}
+
+test "a turn that moved up and was forgotten doesn't look returned once its window has grown"
+    with scenarios {
+  expect_sleeper_served(sleep_for: 5s, new_window: "1h")
+}
+
 test "a script whose turn is returned as it sleeps isn't booked again" with scenarios {
   with_limits(() => {
     _ = run_command("take minute -c 25")

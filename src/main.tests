@@ -619,6 +619,14 @@ test "a turn that moved up and was forgotten doesn't look returned once its wind
   expect_sleeper_served(sleep_for: 5s, new_window: "1h")
 }
 
+test "however long a script sleeps, no change of window makes its turn look returned"
+    with scenarios {
+  expect_sleeper_served(
+    sleep_for: each(0s, 300ms, 500ms, 1.3s, 1.4s, 5s, 22s, 30s),
+    new_window: each("1ms", "500ms", "1s", "2s", "10s", "1h"),
+  )
+}
+
 test "a script whose turn is returned as it sleeps isn't booked again" with scenarios {
   with_limits(() => {
     _ = run_command("take minute -c 25")

@@ -101,7 +101,10 @@ pub fn look_again(folder: Path, edit seen: Sighting) -> Fate {
   id = seen.ticket.turn.id
   seen.ticket = find_ticket(ledger_file.read_front(file).books, id) else {
     Saved { stamp, books } = ledger_file.read_all(file)
+
+    // A window may have changed before the turn was forgotten, or after.
     is_lost = may_have_forgotten(seen.ticket.turn, last_seen_at, books.limits, stamp.time)
+      or may_have_forgotten(seen.ticket.turn, last_seen_at, seen.ticket.limits, stamp.time)
     find_ticket(books, id) else return if is_lost { :lost } else { :returned }
   }
 

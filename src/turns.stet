@@ -44,9 +44,10 @@ pub fn Turn.still_counts(self, limit: Limit, now: Int) -> Bool {
   @counts_until(limit) > now and @request.is_under(limit)
 }
 
-// A turn, and when the last pause of any of its limits ends. That's only after the turn's own time
-// if the pause was reported too late to move it, when the turn had both come and been taken.
-pub data Ticket { turn: Turn, paused_until: Int }
+// A turn and the limits, as a script last saw them. `paused_until` is when the last pause of any of
+// the turn's limits ends. That's only after its own time if the pause was reported too late to move
+// it, when the turn had both come and been taken.
+pub data Ticket { turn: Turn, limits: List<Limit>, paused_until: Int }
 
 pub fn Ticket.of(take turn: Turn, limits: [Limit]) -> Ticket {
   claim result.turn == old turn
@@ -59,7 +60,7 @@ pub fn Ticket.of(take turn: Turn, limits: [Limit]) -> Ticket {
     if turn.request.is_under(limit) { paused_until = max(paused_until, limit.paused_until) }
   }
 
-  Ticket { turn, paused_until }
+  Ticket { turn, limits, paused_until }
 }
 
 pub type Verdict = wait(until: Int) | go | missed

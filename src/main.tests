@@ -308,6 +308,20 @@ test "a pause holds a waiting script whose turn has come, but which hasn't notic
   })
 }
 
+test "a script that loses its turn to a pause isn't given more grace for it" with scenarios {
+  with_limits(() => {
+    _ = run_command("take second -c 10")
+    sleeper = start_waiting("take second -c 10 --grace 1s")
+    sleeper.signal(:stop)
+    sleep(1.1s)
+    start = Clock.monotonic()
+    _ = run_command("pause 5s")
+    sleeper.signal(:cont)
+    expect_admitted(sleeper, start, 5s)
+    expect_admitted(start_waiting("take second"), start, 7s)
+  })
+}
+
 test "a due turn keeps its place while pauses and small requests race" with scenarios {
   with_limits(() => {
     _ = run_command("book minute -c 25 --grace 10m")

@@ -83,7 +83,8 @@ Proved, about the ledger in memory:
   nothing.
 - Taking a booked turn keeps its place if it's on time. A missed one goes to the back of the line,
   at a time no later than the first that's free. Neither makes anyone else's turn later.
-- A return removes only that turn, and makes nobody's turn later.
+- A return removes only that turn, and makes nobody's turn later. A script that's moved up can still
+  miss its new turn on a slow disk, and go to the back.
 - A change of limit is refused exactly if the turns wouldn't fit. It changes only that limit's
   numbers, so a pause of it stands, and it makes nobody's turn later.
 - A pause is refused only for an unknown limit. It pauses each of its limits for at least that long,
@@ -102,7 +103,7 @@ Proved, about the ledger in memory:
 Proved, about the code around it:
 - `take` and `wait` succeed only after finding, from the turn and pauses that they last read and
   their last reading of the clock, that the turn has come, its grace period hasn't ended, and none
-  of its limits is paused.
+  of its limits is paused. They check that after any sleep, save or printing of the id.
 - A change to the ledger takes a lock before it reads, and succeeds only after a durable save. Only
   a missing ledger counts as empty.
 - A change that may move turns takes a second lock before it reads the clock, and writes the mark
@@ -124,9 +125,10 @@ Only tested:
   it tells a returned turn from a forgotten one. These run on a simulated machine with concurrent
   commands, kills, power cuts and a failing disk. test/ runs a real crowd, and checks sliding
   windows.
-- The status view, the command line, exit codes and signals.
+- The status view, the command line, exit codes and signals, and that a crowd can wait for a lock
+  cheaply.
 
-Nothing covers the time from `pace` exiting to the call reaching the supplier, apart from what's
+Nothing covers the time from `pace`'s last check to the call reaching the supplier, apart from what's
 left of the grace period. No test suspends the machine.
 
 ## Size
@@ -134,7 +136,8 @@ left of the grace period. No test suspends the machine.
 Each booking rewrites the file, which holds every turn that still counts. Measured on 4 cores, that
 takes about 7 ms with 10,000 turns, and 45 ms with 100,000. With 100,000 turns and 200 scripts
 waiting, a return takes about 60 ms, and every script keeps its place. With 1,000 waiting, returns
-made some miss their turns, and a 10 s queue took 14 s, still within the limits.
+made some miss their turns, and a 10 s queue took 14 s, still within the limits. Stopping 1,000 at
+once takes about 20 s, as they return their turns one at a time.
 
 A pause takes time that grows with the square of the number of turns that it moves, and holds up the
 other scripts meanwhile: about 15 ms for 1,000 due turns, 0.7 s for 10,000, and 70 s for 100,000.
